@@ -1,0 +1,32 @@
+import ./samples { AnyCut, cut_of, tier }
+
+test "a circle skirt has the hem and the area of a ring" {
+  // The waist's radius is 107 mm, so the hem's is 707 mm.
+  pattern = draft(cut_of([tier(:circle, 60)]))
+  expect pattern.rings.map(panel => panel.top) == [84, 84]
+  expect pattern.hem_mm() == 8 * 556  // That is 4442 mm, rounded up in each panel.
+  expect pattern.square_meters().is_near(3.1416 * (0.707 * 0.707 - 0.107 * 0.107), 0.005)
+}
+
+test "each gathered tier multiplies the one above" {
+  cut = cut_of([tier(:rectangle, 30, 200), tier(:rectangle, 20, 150)], panels: 4, trim: :coins)
+  expect draft(cut).rings.map(panel => panel.top) == [168, 336, 504]
+  expect grams(cut).is_near((1.344 * 0.3 + 2.016 * 0.2) * 140.0 + 2.016 * 90.0, 0.001)
+}
+
+test "a tier that's too tight for the form is cut just wide enough" {
+  expect draft(cut_of([tier(:rectangle, 60)])).hem_mm() == 1008
+  expect draft(cut_of([tier(:rectangle, 10, 40)])).hem_mm() == 872
+}
+
+test "a band can be shorter than the edge that it's sewn to" {
+  pattern = draft(cut_of([tier(:circle, 60), tier(:rectangle, 10, 40)]))
+  expect pattern.hem_mm() == 1776
+}
+
+test "a pattern is as long as its cut, and its waistband fits" (sample: AnyCut) {
+  cut = sample.cut()
+  pattern = draft(cut)
+  expect pattern.tiers().sum(panel => panel.depth) == cut.tiers.length_cm() * 10
+  expect pattern.rings[0].bottom(pattern.count) * pattern.count == 672
+}
