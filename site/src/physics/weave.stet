@@ -1,0 +1,136 @@
+// Sews a cut into knots and the threads between them. Lengths here are in meters, and masses are in
+// kilograms.
+import ../rules/cut { Cut }
+import ../rules/flat { flat_point }
+import ../rules/grid { Grid, columns }
+import ../rules/pattern { Pattern, draft }
+import ../rules/reach { girths_of, reaches_of }
+import ../rules/seams { Seam, seams_of, stitch }
+
+// The waistband's two rows are fixed to the form, and the rest hang from the second.
+pub const waist_row = 1
+
+// What all the knots of one row have in common. `drop` is the length of cloth between the row and
+// the waist seam, and `pitch` is the length between two of its knots. `area` and `mass` are one
+// knot's.
+pub data Row { drop: F64, pitch: F64, reach: F64, area: F64 = 0.0, mass: F64 = 0.0 }
+
+// Warp runs down the skirt, weft runs round it, and bias runs corner to corner.
+pub type Grain = warp | bias | weft
+
+// `length` is how far apart the two knots are in the flat pattern.
+pub data Thread { from: Int, to: Int, grain: Grain, length: F64 }
+
+pub data Weave { grid: Grid, rows: List<Row>, threads: List<Thread> }
+
+fn meters(mm: Int) -> F64 { F64(mm) / 1000.0 }
+
+pub fn sew(cut: Cut) -> Weave {
+  pattern = draft(cut)
+  grid = Grid.of(pattern)
+  var threads = List<Thread>()
+  for ring in 0..pattern.rings.size {
+    for place in 0..pattern.count { threads.append(weave_piece(pattern, grid, ring, place)) }
+  }
+
+  for seam in seams_of(pattern) { threads.append(sew_seam(pattern, grid, seam)) }
+
+  var rows = rows_of(pattern, grid)
+  weigh(edit rows, cut)
+  Weave { grid, rows, threads }
+}
+
+fn rows_of(pattern: Pattern, grid: Grid) -> List<Row> {
+  var drops: List<Int> = [-pattern.rings[0].depth, 0], start = 0
+  for ring in 1..pattern.rings.size {
+    (depth, gaps) = (pattern.rings[ring].depth, grid.gaps_down(ring))
+    for down in 1..=gaps { drops.push(start + depth * down / gaps) }
+    start += depth
+  }
+
+  girths = girths_of(pattern)
+  reaches = reaches_of(girths)
+  drops.map(drop => Row {
+    drop: meters(drop),
+    pitch: meters(girths[max(drop, 0)]) / F64(columns),
+    reach: meters(reaches[max(drop, 0)]),
+  })
+}
+
+// Each row carries half of the cloth on either side of it, and the hem carries the trim too.
+fn weigh(edit rows: [Row], cut: Cut) {
+  for row in waist_row + 1..rows.size {
+    half_depth = (rows[row].drop - rows[row - 1].drop) / 2.0
+    rows[row - 1].area += half_depth * rows[row - 1].pitch
+    rows[row].area += half_depth * rows[row].pitch
+  }
+
+  for edit row in rows { row.mass = row.area * F64(cut.fabric.grams) / 1000.0 }
+  edit hem = rows[rows.size - 1]
+  hem.mass += hem.pitch * F64(cut.trim.grams) / 1000.0
+}
+
+// One panel of the pattern, in its place in the grid.
+type Piece { pattern: read Pattern, grid: read Grid, ring: Size, place: Size }
+
+// The thread between two of a piece's knots, each given as (across, down).
+fn Piece.thread(self, grain: Grain, from: (Int, Int), to: (Int, Int)) -> Thread {
+  panel = @pattern.rings[@ring]
+  ends = [from, to].map(((across, down)) => {
+    share = F64(across) / F64(@grid.gaps_across())
+    flat_point(panel, @pattern.count, share, panel.depth * down / @grid.gaps_down(@ring))
+  })
+
+  Thread {
+    from: @grid.knot_in(@ring, @place, from.0, from.1),
+    to: @grid.knot_in(@ring, @place, to.0, to.1),
+    grain,
+    length: (ends[1] - ends[0]).length() / 1000.0,
+  }
+}
+
+// The threads inside a piece, and along its hem if it has one. Its other edges belong to seams.
+fn weave_piece(pattern: Pattern, grid: Grid, ring: Size, place: Size) -> List<Thread> {
+  piece = Piece { pattern, grid, ring, place }
+  has_hem = ring == pattern.rings.size - 1
+  var threads = List<Thread>()
+  for down in 1..=grid.gaps_down(ring) {
+    for across in 0..grid.gaps_across() {
+      threads.push(piece.thread(:bias, (across, down - 1), (across + 1, down)))
+      threads.push(piece.thread(:bias, (across + 1, down - 1), (across, down)))
+      if across > 0 {
+        threads.push(piece.thread(:warp, (across, down - 1), (across, down)))
+      }
+
+      if down < grid.gaps_down(ring) or has_hem {
+        threads.push(piece.thread(:weft, (across, down), (across + 1, down)))
+      }
+    }
+  }
+
+  threads
+}
+
+fn sew_seam(pattern: Pattern, grid: Grid, seam: Seam) -> List<Thread> {
+  (first, second) = (seam.first, seam.second)
+
+  // The two edges of an upright seam are mirror images, so there's nothing to gather.
+  if first.side == :right {
+    piece = Piece { pattern, grid, ring: second.ring, place: second.place }
+    return List.filled_by(
+      grid.gaps_down(second.ring),
+      down => piece.thread(:warp, (0, down), (0, down + 1)),
+    )
+  }
+
+  upper = meters(pattern.rings[first.ring].bottom(pattern.count))
+  lower = meters(pattern.rings[second.ring].top)
+  gaps = grid.gaps_across()
+  stitches = List.filled_by(gaps + 1, index => stitch(upper, lower, index, gaps))
+  List.filled_by(gaps, index => Thread {
+    from: grid.knot_on(first, index),
+    to: grid.knot_on(first, index + 1),
+    grain: :weft,
+    length: stitches[index + 1].on_seam - stitches[index].on_seam,
+  })
+}
