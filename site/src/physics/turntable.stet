@@ -1,0 +1,41 @@
+// The motion of the stand. Angles are in radians, and speeds are in radians a second.
+import math { tau }
+
+// Everything moves in ticks of this many seconds, whatever the screen's frame rate.
+pub const tick = 1.0 / 600.0
+
+pub const top_speed = 2.5 * tau
+
+const motor_push = 16.0
+const hand_push = 120.0
+const brake_push = 90.0
+
+pub type Drive =
+  | coast
+  | flick(speed: F64)  // Gets up to this speed, and then coasts.
+  | motor(speed: F64)
+  | hand(angle: F64)  // Follows a hand that's holding it.
+  | brake
+
+pub data Turntable { angle: F64 = 0.0, speed: F64 = 0.0, drive: Drive = :coast }
+
+pub fn Turntable.is_still(self) -> Bool { @speed.abs() < 0.05 }
+
+pub fn Turntable.advance(edit self) {
+  match @drive {
+    :coast => @approach(0.0, 0.7 + 0.1 * @speed.abs())
+    :flick(speed) => if @approach(speed, 2.0 * motor_push) { @drive = :coast }
+    :motor(speed) => @approach(speed, motor_push)
+    :hand(angle) => @approach((angle - @angle) * 14.0, hand_push)
+    :brake => @approach(0.0, brake_push)
+  }
+
+  @angle += @speed * tick
+}
+
+// Changes speed by as much as `push` allows in one tick, and says whether that was enough.
+fn Turntable.approach(edit self, speed: F64, push: F64) -> ignorable Bool {
+  wanted = speed.clamp(-top_speed, top_speed)
+  @speed = wanted.clamp(@speed - push * tick, @speed + push * tick)
+  @speed == wanted
+}
