@@ -4,7 +4,7 @@ import math { tau }
 // Everything moves in ticks of this many seconds, whatever the screen's frame rate.
 pub const tick = 1.0 / 600.0
 
-pub const top_speed = 2.5 * tau
+pub const top_speed = 2.0 * tau
 
 const motor_push = 16.0
 const hand_push = 120.0

@@ -9,11 +9,19 @@ import ../rules/seams { Seam, seams_of, stitch }
 
 // The waistband's two rows are fixed to the form, and the rest hang from the second.
 pub const waist_row = 1
+pub const first_hanging = (waist_row + 1) * columns
 
 // What all the knots of one row have in common. `drop` is the length of cloth between the row and
 // the waist seam, and `pitch` is the length between two of its knots. `area` and `mass` are one
-// knot's.
-pub data Row { drop: F64, pitch: F64, reach: F64, area: F64 = 0.0, mass: F64 = 0.0 }
+// knot's, and `inertia` is the mass that its threads feel.
+pub data Row {
+  drop: F64,
+  pitch: F64,
+  reach: F64,
+  area: F64 = 0.0,
+  mass: F64 = 0.0,
+  inertia: F64 = 0.0,
+}
 
 // Warp runs down the skirt, weft runs round it, and bias runs corner to corner.
 pub type Grain = warp | bias | weft
@@ -68,6 +76,13 @@ fn weigh(edit rows: [Row], cut: Cut) {
   for edit row in rows { row.mass = row.area * F64(cut.fabric.grams) / 1000.0 }
   edit hem = rows[rows.size - 1]
   hem.mass += hem.pitch * F64(cut.trim.grams) / 1000.0
+
+  // A very light knot with a heavy load below it would shake faster than a tick can follow.
+  var load = 0.0
+  for row in reverse 0..rows.size {
+    rows[row].inertia = max(rows[row].mass, 0.05 * load)
+    load += rows[row].mass
+  }
 }
 
 // One panel of the pattern, in its place in the grid.

@@ -1,0 +1,112 @@
+import ../rules/cut { Fabric }
+import ../rules/pattern { draft }
+import ../rules/reach { widest_mm }
+import ../rules/samples { cut_of, tier }
+import ./measure
+import ./turntable { Drive, Turntable }
+
+pub data Rig { cloth: Cloth, stand: Turntable = Turntable {} }
+
+pub fn rig_for(cut: Cut) -> Rig { Rig { cloth: Cloth(cut, 0.0) } }
+
+pub fn Rig.run(edit self, drive: Drive, seconds: F64) {
+  @stand.drive = drive
+  for _ in 0..(seconds / tick).round().to_int_clamped() {
+    @stand.advance()
+    @cloth.advance(@stand)
+  }
+}
+
+pub fn Rig.reading(self) -> measure.Reading { measure.read(@cloth) }
+
+pub fn spinning(cut: Cut, speed: F64 = 8.0) -> Rig {
+  var rig = rig_for(cut)
+  rig.run(:motor(speed), 5.0)
+  rig
+}
+
+test "on a still stand, a skirt hangs straight and comes to rest" {
+  var rig = rig_for(cut_of([tier(:circle, 60)]))
+  rig.run(:brake, 5.0)
+  reading = rig.reading()
+  expect reading.width < 0.5 and reading.lift.abs() < 0.05
+  expect reading.twist.abs() < 0.05 and reading.speed < 0.02
+}
+
+test "with cloth to spare, heavy fabric flies out about as a swung chain would" {
+  // A pendulum of the same weight, 0.4 m long, on a 0.106 m arm at 8 radians a second, rises by
+  // 70%.
+  lift = spinning(cut_of([tier(:circle, 55)], fabric: :denim)).reading().lift
+  expect 0.6 < lift < 0.85
+}
+
+test "a narrow cut opens to its pattern's limit" {
+  width = spinning(cut_of([tier(:half_circle, 60)])).reading().width
+  expect 0.78 < width <= 0.814
+}
+
+// A skirt swings to and fro for a while after it's spun up, so this is a mean over three seconds.
+fn mean_twist(fabric: Fabric, speed: F64) -> F64 {
+  var rig = spinning(cut_of([tier(:circle, 60)], fabric: fabric), speed), total = 0.0
+  for _ in 0..20 {
+    rig.run(:motor(speed), 0.15)
+    total += rig.reading().twist
+  }
+
+  total / 20.0
+}
+
+test "light fabric trails further behind than heavy fabric, whichever way it spins" {
+  way = each(1.0, -1.0)
+  expect mean_twist(:chiffon, 8.0 * way) * way < mean_twist(:denim, 8.0 * way) * way - 0.2
+}
+
+test "coins throw a light hem wider" {
+  plain = spinning(cut_of([tier(:circle, 60)], fabric: :chiffon)).reading()
+  weighted = spinning(cut_of([tier(:circle, 60)], fabric: :chiffon, trim: :coins)).reading()
+  expect weighted.width > plain.width + 0.02
+}
+
+test "a sudden stop winds the skirt round the form, and then it unwinds" {
+  var rig = spinning(cut_of([tier(:circle, 60)]))
+  rig.run(:brake, 0.8)
+  expect rig.reading().twist > 1.5 and rig.reading().width < 0.7
+  rig.run(:brake, 6.0)
+  expect rig.reading().twist.abs() < 0.1
+}
+
+// Spins a skirt flat out, throws it into reverse and stops it dead.
+fn expect_to_survive(cut: Cut) {
+  var rig = rig_for(cut)
+  threads = sew(cut).threads.filter(thread => thread.grain != :bias)
+  flat_length = math.sum_of(threads, thread => thread.length)
+  limit = F64(widest_mm(draft(cut))) / 1000.0
+  for drive in [Drive.motor(100.0), Drive.motor(-100.0), Drive.brake] {
+    for _ in 0..6 {
+      rig.run(drive, 0.25)
+      points = rig.cloth.pose.points
+      stretch = math.sum_of(threads, thread => {
+        max((points[thread.to] - points[thread.from]).length() - thread.length, 0.0)
+      })
+
+      expect stretch / flat_length < 0.05
+      expect 0.2 < rig.reading().width <= limit + 1e-9
+      expect rig.reading().speed < 40.0
+    }
+  }
+}
+
+test "the most extreme cuts survive rough handling, within their patterns' limits" {
+  set_time_limit(120s)
+  fullest = tier(:double_circle, 23, 250)
+  expect_to_survive(
+    each(
+      cut_of([tier(:circle, 95)], fabric: :chiffon, trim: :coins),
+      cut_of([fullest, fullest, fullest, fullest], fabric: :denim, trim: :coins),
+      cut_of([tier(:rectangle, 95, 40)], panels: 16, fabric: :chiffon),
+      cut_of([tier(:trumpet, 8)], panels: 4, trim: :horsehair),
+      cut_of([tier(:trumpet, 95)], panels: 4, fabric: :velvet),
+      cut_of([tier(:double_circle, 87), tier(:rectangle, 8, 40)], trim: :horsehair),
+    )
+  )
+}

@@ -1,0 +1,61 @@
+// What a dancer would notice about a skirt at one moment.
+import math { pi, tau }
+import ../rules/grid { columns }
+import ./cloth { Cloth }
+import ./form { Point }
+import ./pose { Pose }
+import ./weave { waist_row }
+
+pub data Reading {
+  width: F64,     // The mean diameter of the widest row, in meters.
+  lift: F64,      // How far the hem has risen, as a share of the skirt's length.
+  twist: F64,     // How far the hem is ahead of the waist, in radians.
+  waviness: F64,  // How much longer the hem is than the circle that it goes round, as a share.
+  speed: F64,     // The hem's mean speed, in meters a second.
+}
+
+pub fn read(cloth: Cloth) -> Reading {
+  pose = cloth.pose
+  last = pose.hem_row()
+  hem = pose.row(last)
+  Reading {
+    width: width_of(pose),
+    lift: 1.0 + mean(hem, point => point.y) / cloth.rows[last].drop,
+    twist: twist_of(pose),
+    waviness: length_round(hem) / (tau * mean_radius(hem)) - 1.0,
+    speed: mean(cloth.velocities[last * columns..], velocity => velocity.length()),
+  }
+}
+
+fn mean(row: [Point], of: fn(Point) -> F64) -> F64 { math.sum_of(row, of) / F64(row.size) }
+
+fn mean_radius(row: [Point]) -> F64 { mean(row, point => point.xz().length()) }
+
+fn width_of(pose: Pose) -> F64 {
+  var radius = 0.0
+  for row in 0..=pose.hem_row() { radius = max(radius, mean_radius(pose.row(row))) }
+  2.0 * radius
+}
+
+fn length_round(row: [Point]) -> F64 {
+  var length = 0.0
+  for column, point in row { length += (row[(column + 1) % row.size] - point).length() }
+  length
+}
+
+// Adding up the turn from each row to the next counts a twist of more than half a turn correctly.
+fn twist_of(pose: Pose) -> F64 {
+  var twist = 0.0
+  for row in waist_row..pose.hem_row() {
+    var sine = 0.0, cosine = 0.0
+    for column in 0..columns {
+      (upper, lower) = (pose.at(row, column).xz(), pose.at(row + 1, column).xz())
+      sine += lower.cross(upper)
+      cosine += lower.dot(upper)
+    }
+
+    twist += sine.atan2(cosine)
+  }
+
+  twist
+}
