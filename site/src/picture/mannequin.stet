@@ -1,0 +1,79 @@
+// Draws the dress form: a linen body on wooden legs.
+import math { tau }
+import vectors { vec3 }
+import ../physics/form { Slice, Turn, floor_height, slice_at, turn_by, turned }
+import ./camera { Camera }
+import ./raster { Color, Raster, color_of }
+import ./surface { Finish, Spot, Surface }
+
+const linen = color_of(0xecdcc3)
+const marking_tape = color_of(0x7a5c48)
+const wood = color_of(0xb9804e)
+
+const neck_height = 0.46
+const seat_height = -0.3
+
+// The cap and the knob on the neck, as (height, radius).
+const finial: List<(F64, F64)> = [
+  (0.54, 0.0), (0.536, 0.011), (0.527, 0.019), (0.516, 0.021), (0.503, 0.015), (0.493, 0.008),
+  (0.483, 0.012), (0.477, 0.036), (0.468, 0.046),
+]
+
+pub fn surfaces(angle: F64) -> List<Surface> {
+  turn = turn_by(angle)
+  cap = finial.map(((height, radius)) => Slice { height, half_width: radius, half_depth: radius })
+  legs = slices_between(seat_height + 0.02, floor_height, 20)
+  [
+    tube(cap + slices_between(neck_height, seat_height, 38), turn, none),
+    tube(legs, turn, -1.0),
+    tube(legs, turn, 1.0),
+  ]
+}
+
+// Each slice is blended with those near it, to round off the form's corners.
+fn slices_between(top: F64, bottom: F64, gaps: Size) -> List<Slice> {
+  List.filled_by(gaps + 1, step => {
+    height = top + (bottom - top) * F64(step) / F64(gaps)
+    (above, below) = (slice_at(height + 0.012), slice_at(height - 0.012))
+    Slice {
+      height,
+      half_width: (above.half_width + below.half_width) / 2.0,
+      half_depth: (above.half_depth + below.half_depth) / 2.0,
+    }
+  })
+}
+
+// An oval inside each slice, or for the leg on one `side`, the circle at that end of it.
+fn tube(slices: [Slice], turn: Turn, side: F64?) -> Surface {
+  columns = 32
+  directions = List.filled_by(columns, column => turn_by(tau * F64(column) / F64(columns)))
+  spots = slices.flat_map(slice => directions.map(direction => {
+    x = match side {
+      some(sign) => sign * (slice.half_width - slice.half_depth) + slice.half_depth * direction.y
+      none => slice.half_width * direction.y
+    }
+
+    Spot {
+      point: turned(vec3(x, slice.height, slice.half_depth * direction.x), turn),
+      along: slice.height,
+    }
+  }))
+
+  Surface { columns, spots }
+}
+
+// The form is in the skirt's shade from the waist to a little below `hem_height`.
+pub fn draw(surface: Surface, edit raster: Raster, camera: Camera, hem_height: F64) {
+  surface.draw(edit raster, camera, Finish { gloss: 0.12, bloom: 0.15 }, (around, height) => {
+    shade = if height > 0.0 { 1.0 } else { (0.45 + 2.0 * (hem_height - height)).clamp(0.45, 1.0) }
+    color_at(around, height) * shade
+  })
+}
+
+// Tapes mark the body's quarters and its bust line, which shows that it's turning.
+fn color_at(around: F64, height: F64) -> Color {
+  if height > neck_height or height < seat_height + 0.02 { return wood }
+  is_taped =
+    (4.0 * around - (4.0 * around + 0.5).floor()).abs() < 0.012 or (height - 0.2).abs() < 0.002
+  if is_taped { marking_tape } else { linen }
+}
