@@ -7,10 +7,10 @@ import ./weave { Row, waist_row }
 
 // The pressure on cloth that meets the air face on and edge on, in pascals at a meter a second.
 const face_drag = 0.7
-const edge_drag = 0.012
+const edge_drag = 0.045
 
 // The skirt stirs the air, which goes round at this share of its speed.
-const swirl = 0.5
+const swirl = 0.65
 
 // Slow air still drags as if it moved this fast, so that a skirt comes to rest.
 const least_wind = 0.5

@@ -4,6 +4,7 @@ import vectors { vec3 }
 import ../rules/cut { Cut }
 import ../rules/grid { Grid, columns, knot_at }
 import ./air
+import ./folds
 import ./form { Point, Turn, pushed_out, turn_by, turned }
 import ./links { Hinge, Link, hinges_of, links_of }
 import ./pose { Pose }
@@ -78,6 +79,10 @@ pub fn Cloth.advance(edit self, stand: Turntable) {
   turn = turn_by(stand.angle)
   @fly_freely(turn)
   for hinge in @hinges { hinge.enforce(edit @targets) }
+  for start in first_hanging..@targets.size by columns {
+    folds.spread_out(edit @targets[start..start + columns])
+  }
+
   for link in @links { link.enforce(edit @targets) }
   @warp.enforce(edit @targets)
   @land(turn)
@@ -109,7 +114,8 @@ fn Cloth.rub(edit self, spin: F64) {
     forward = vec3(point.z, 0.0, -point.x)
     squared = forward.length_squared() + 1e-9
     slip = spin - @velocities[knot].dot(forward) / squared
-    grip = if squared < contact_radius * contact_radius { 0.05 } else { 0.008 }
+    is_touching = squared < contact_radius * contact_radius
+    grip = if is_touching { 0.05 } else { 0.007 + min(0.0016 * slip.abs(), 0.03) }
     @velocities[knot] += forward * (slip * grip)
   }
 }

@@ -51,7 +51,10 @@ pub fn pushed_out(point: Point, turn: Turn) -> Point? {
   slice = slice_at(point.y)
   straight = slice.half_width - slice.half_depth
   core = vec3(local.x.clamp(-straight, straight), local.y, 0.0)
-  radius = slice.half_depth + clearance
+
+  // Knots are far apart by the knees, and the cloth between two would cut through a leg.
+  padding = (0.1 * (-0.3 - point.y)).clamp(0.0, 0.025)
+  radius = slice.half_depth + clearance + padding
   if (local - core).length_squared() >= radius * radius { return none }
   outward = (local - core).normalize() else vec3(0.0, 0.0, 1.0)
   turned(core + outward * radius, turn)

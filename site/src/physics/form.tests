@@ -11,6 +11,6 @@ test "the tightest pattern that's drafted goes round the form at every height" {
 test "cloth is pushed out of the legs, which turn with the stand" {
   beside_knee = vec3(0.1, -0.55, 0.0)
   moved = pushed_out(beside_knee, turn_by(0.0)) else panic("that's inside a leg")
-  expect moved.x.is_near(0.114, 1e-9)
+  expect moved.x.is_near(0.108 + 0.006 + 0.025, 1e-9)
   expect pushed_out(beside_knee, turn_by(pi / 2.0)) is none
 }

@@ -11,7 +11,7 @@ pub data Link { from: u16, to: u16, shortest: F64, longest: F64, share: F64 }
 
 // Cloth that's squeezed buckles into wrinkles finer than the grid, so it pushes back only gently.
 const push_back = 0.03
-const widest_fold = 0.04
+const widest_fold = 0.075
 
 // How far the weave can be skewed, in radians.
 const skew = 0.45
@@ -29,7 +29,7 @@ pub fn links_of(weave: Weave) -> List<Link> {
 fn link_for(thread: Thread, rows: [Row]) -> Link {
   (upper, lower) = (rows[thread.from / columns], rows[thread.to / columns])
   length = thread.length
-  var shortest = min(0.9 * length, widest_fold), longest = length
+  var shortest = min(0.95 * length, widest_fold), longest = length
   if thread.grain == :bias {
     shortest = 0.0
     longest = (length * length + 2.0 * skew * lower.pitch * (lower.drop - upper.drop)).sqrt()

@@ -25,9 +25,8 @@ pub type Fullness = Int where 40 <= it <= 250
 
 pub data Tier { shape: Shape, depth_cm: Depth, fullness: Fullness = 100 }
 
-pub type Tiers { pub readonly list: List<Tier> }
-  claim 1 <= @list.size <= max_tiers
-  claim length_of(@list) <= max_length_cm
+pub data Tiers { list: List<Tier> }
+  where 1 <= list.size <= max_tiers and length_of(list) <= max_length_cm
 
 fn length_of(tiers: [Tier]) -> Int { tiers.sum(tier => Int(tier.depth_cm)) }
 

@@ -1,0 +1,26 @@
+// Fits the stands on the stage. Each has a lane of equal width, and all are at the same scale.
+import ./camera { Camera }
+
+// Sizes are in CSS pixels, but `reach`, which is the widest skirt's in meters.
+pub data Framing { width: F64, height: F64, lanes: Int, reach: F64, tilt: F64 } where lanes > 0
+
+// How many meters of the picture are above the waist, and how many below.
+fn Framing.extent(self) -> (F64, F64) {
+  (cosine, sine) = (@tilt.cos(), @tilt.sin())
+  above = max(0.56 * cosine, @reach * sine + 0.1 * cosine)
+  below = max(1.14 * cosine + 0.34 * sine, @reach * sine + 0.4 * cosine)
+  (above + 0.07, below + 0.05)
+}
+
+pub fn Framing.camera(self) -> Camera {
+  (above, below) = @extent()
+  lane_meters = 2.0 * @reach + 0.1
+  Camera(@tilt, min(@width / F64(@lanes) / lane_meters, @height / (above + below)))
+}
+
+// Where a lane's waist is drawn.
+pub fn Framing.origin(self, lane: Int) -> (F64, F64) {
+  (above, below) = @extent()
+  x = @width * (F64(lane) + 0.5) / F64(@lanes)
+  (x, (@height + (above - below) * @camera().scale) / 2.0)
+}

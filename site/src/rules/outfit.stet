@@ -1,0 +1,23 @@
+// An outfit is a cut and its coloring, which makes no difference to how it moves.
+import ./cut { Cut }
+
+// `accent` is for the waistband, the trim and the print.
+pub table Dye | label: Str   | main: u32 | accent: u32 {
+  scarlet     | "Scarlet"    | 0xe8323f  | 0xfff1dc
+  marigold    | "Marigold"   | 0xf9ab2b  | 0xc92a63
+  jade        | "Jade"       | 0x1fb5a3  | 0xfbe3a1
+  cornflower  | "Cornflower" | 0x5586ee  | 0xeef3ff
+  orchid      | "Orchid"     | 0xb765dd  | 0xffc9dd
+  ivory       | "Ivory"      | 0xf7efe0  | 0xd23a47
+}
+
+pub table Print | label: Str {
+  solid         | "Solid"
+  dots          | "Dots"
+  spokes        | "Spokes"
+  bands         | "Bands"
+}
+
+pub data Coloring { dye: Dye, print: Print }
+
+pub data Outfit { cut: Cut, coloring: Coloring }
