@@ -8,14 +8,22 @@ import ./picture/mannequin
 import ./picture/raster { Sprite }
 import ./picture/skirt { surface_of }
 import ./picture/surface { raster_for }
-import ./picture/textile { Textile, finish_of }
-import ./rules/cut { Cut }
-import ./rules/outfit { Coloring }
+import ./picture/textile { finish_of, texture_of }
+import ./picture/texture { Texture }
+import ./rules/outfit { Outfit }
 
-pub unique type Twirler { cut: Cut, cloth: Cloth, angle: F64 }
+pub unique type Twirler {
+  outfit: Outfit,
+  cloth: Cloth,
+  angle: F64,
+  skirt_texture: Texture,
+  form_texture: Texture,
+}
 
-export fn dress(cut: Cut, stand: Turntable) -> Twirler {
-  Twirler { cut, cloth: Cloth(cut, stand.angle), angle: stand.angle }
+export fn dress(outfit: Outfit, stand: Turntable) -> Twirler {
+  cloth = Cloth(outfit.cut, stand.angle)
+  skirt_texture = texture_of(cloth, outfit.cut.trim, outfit.coloring)
+  Twirler { outfit, cloth, angle: stand.angle, skirt_texture, form_texture: mannequin.covering() }
 }
 
 // `motion` has the stand after each tick.
@@ -26,22 +34,16 @@ export fn Twirler.follow(edit self, motion: [Turntable]) {
   }
 }
 
-export fn Twirler.picture(self, coloring: Coloring, camera: Camera) -> Sprite {
-  var surfaces = mannequin.surfaces(@angle)
+export fn Twirler.picture(self, camera: Camera) -> Sprite {
+  hem = @hem()
+  var surfaces = mannequin.surfaces(@angle, hem.sum(point => point.y) / F64(hem.size))
   surfaces.insert(0, surface_of(@cloth))
   var raster = raster_for(surfaces, camera)
+  surfaces[0].draw(edit raster, camera, finish_of(@outfit.cut.fabric), @skirt_texture)
+  for part in surfaces[1..] {
+    part.draw(edit raster, camera, mannequin.finish, @form_texture)
+  }
 
-  textile = Textile(@cloth, @cut.trim, coloring)
-  surfaces[0].draw(
-    edit raster,
-    camera,
-    finish_of(@cut.fabric),
-    (around, drop) => textile.color_at(around, drop),
-  )
-
-  hem = @hem()
-  hem_height = hem.sum(point => point.y) / F64(hem.size)
-  for part in surfaces[1..] { mannequin.draw(part, edit raster, camera, hem_height) }
   raster.finish()
 }
 

@@ -21,7 +21,7 @@ fn perform(canvas: HTMLCanvasElement) {
   scratch = OffscreenCanvas(1, 1)
   outfit = Preset.flamenco.outfit()
   var stand = Turntable { drive: :motor(8.0) }
-  var skirt = twirler.dress(outfit.cut, stand)
+  var skirt = twirler.dress(outfit, stand)
   loop {
     _ = await Window.next_frame()
     skirt.follow(List.filled_by(10, _ => {
@@ -45,12 +45,7 @@ fn perform(canvas: HTMLCanvasElement) {
     scenery.draw_spotlight(pen, camera)
     scenery.draw_turntable(pen, camera, stand.angle)
     scenery.draw_shadow(pen, camera, skirt.hem())
-    stamp(
-      pen,
-      scratch,
-      skirt.picture(outfit.coloring, Camera { ..camera, scale: 2.0 * camera.scale }),
-      2.0,
-    )
+    stamp(pen, scratch, skirt.picture(Camera { ..camera, scale: 2.0 * camera.scale }), 2.0)
   }
 }
 

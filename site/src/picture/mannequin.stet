@@ -2,12 +2,13 @@
 import math { tau }
 import vectors { vec3 }
 import ../physics/form { Slice, Turn, floor_height, slice_at, turn_by, turned }
-import ./camera { Camera }
-import ./raster { Color, Raster, color_of }
 import ./surface { Finish, Spot, Surface }
+import ./texture { Color, Texture, color_of }
+
+pub const finish = Finish { gloss: 0.12, bloom: 0.15 }
 
 const linen = color_of(0xecdcc3)
-const marking_tape = color_of(0x7a5c48)
+const marking_tape = color_of(0xb59a7e)
 const wood = color_of(0xb9804e)
 
 const neck_height = 0.46
@@ -19,15 +20,15 @@ const finial: List<(F64, F64)> = [
   (0.483, 0.012), (0.477, 0.036), (0.468, 0.046),
 ]
 
-pub fn surfaces(angle: F64) -> List<Surface> {
+pub fn surfaces(angle: F64, hem_height: F64) -> List<Surface> {
   turn = turn_by(angle)
   cap = finial.map(((height, radius)) => Slice { height, half_width: radius, half_depth: radius })
-  legs = slices_between(seat_height + 0.02, floor_height, 20)
+  legs = slices_between(seat_height + 0.02, floor_height, 10)
   [
-    tube(cap + slices_between(neck_height, seat_height, 38), turn, none),
+    tube(cap + slices_between(neck_height, seat_height, 30), turn, none),
     tube(legs, turn, -1.0),
     tube(legs, turn, 1.0),
-  ]
+  ].map(part => shaded(part, hem_height))
 }
 
 // Each slice is blended with those near it, to round off the form's corners.
@@ -45,7 +46,7 @@ fn slices_between(top: F64, bottom: F64, gaps: Size) -> List<Slice> {
 
 // An oval inside each slice, or for the leg on one `side`, the circle at that end of it.
 fn tube(slices: [Slice], turn: Turn, side: F64?) -> Surface {
-  columns = 32
+  columns = if side is none { 32 } else { 16 }
   directions = List.filled_by(columns, column => turn_by(tau * F64(column) / F64(columns)))
   spots = slices.flat_map(slice => directions.map(direction => {
     x = match side {
@@ -62,18 +63,26 @@ fn tube(slices: [Slice], turn: Turn, side: F64?) -> Surface {
   Surface { columns, spots }
 }
 
-// The form is in the skirt's shade from the waist to a little below `hem_height`.
-pub fn draw(surface: Surface, edit raster: Raster, camera: Camera, hem_height: F64) {
-  surface.draw(edit raster, camera, Finish { gloss: 0.12, bloom: 0.15 }, (around, height) => {
-    shade = if height > 0.0 { 1.0 } else { (0.45 + 2.0 * (hem_height - height)).clamp(0.45, 1.0) }
-    color_at(around, height) * shade
-  })
+// The form is in the skirt's shade from the waist to a little below the hem.
+fn shaded(take surface: Surface, hem_height: F64) -> Surface {
+  for edit spot in surface.spots {
+    if spot.along < 0.0 {
+      spot.openness = (0.45 + 2.0 * (hem_height - spot.along)).clamp(0.45, 1.0)
+    }
+  }
+
+  surface
+}
+
+pub fn covering() -> Texture {
+  var texture = Texture(floor_height, 64)
+  texture.extend(finial[0].0, 4, color_at)
+  texture
 }
 
 // Tapes mark the body's quarters and its bust line, which shows that it's turning.
-fn color_at(around: F64, height: F64) -> Color {
+fn color_at(across: F64, height: F64) -> Color? {
   if height > neck_height or height < seat_height + 0.02 { return wood }
-  is_taped =
-    (4.0 * around - (4.0 * around + 0.5).floor()).abs() < 0.012 or (height - 0.2).abs() < 0.002
+  is_taped = (across - 0.5).abs() > 0.485 or (height - 0.2).abs() < 0.003
   if is_taped { marking_tape } else { linen }
 }

@@ -1,12 +1,14 @@
 import math { pi }
+import ./camera { Camera }
 import ./raster { Sprite }
 import ./surface { raster_for }
 
 // A level view, with a pixel to each centimeter.
 fn seen_at(angle: F64) -> Sprite {
   camera = Camera(0.0, 100.0)
-  var raster = raster_for(surfaces(angle), camera)
-  for surface in surfaces(angle) { draw(surface, edit raster, camera, 0.0) }
+  parts = surfaces(angle, 0.0)
+  var raster = raster_for(parts, camera)
+  for part in parts { part.draw(edit raster, camera, finish, covering()) }
   raster.finish()
 }
 

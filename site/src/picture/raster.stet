@@ -1,97 +1,88 @@
 // Fills smoothly shaded triangles into pixels. A 2D canvas can't do that by itself, and nor can it
 // tell which of two crossing folds is in front.
-import vectors { Vec3, vec3 }
-
-// Red, green and blue, from 0 to 255.
-pub type Color = Vec3<F64>
-
-pub fn color_of(hex: u32) -> Color {
-  vec3(F64(u8.wrap(hex >> 16)), F64(u8.wrap(hex >> 8)), F64(u8.wrap(hex)))
-}
-
-// A point of a surface, as it's seen. `around` and `along` say where on the surface it is. `light`
-// multiplies its color, and `shine` adds white.
-pub data Sample {
-  x: F64,
-  y: F64,
-  nearness: F64 = 0.0,
-  around: F64 = 0.0,
-  along: F64 = 0.0,
-  light: F64 = 1.0,
-  shine: F64 = 0.0,
-}
-
-Sample is vector
+import ./plane { Fixed, Plane, Sample, twice_area }
+import ./texture { Texture, fixed, fraction_bits, hole }
 
 // A picture with four bytes to a pixel, and where its top left corner goes.
 pub data Sprite { left: Int, top: Int, width: Int, height: Int, bytes: List<u8> }
 
-pub type Raster { sprite: Sprite, nearest: List<F32> }
+pub type Raster { sprite: Sprite, nearest: List<i32> }
 
 pub fn Raster.new(left: Int, top: Int, width: Size, height: Size) -> Raster {
   Raster {
     sprite: Sprite { left, top, width, height, bytes: List.filled(4 * width * height, u8(0)) },
-    nearest: List.filled(width * height, F32.min_value()),
+    nearest: List.filled(width * height, i32.min_value()),
   }
 }
 
 pub fn Raster.finish(take self) -> Sprite { take @sprite }
 
-// `paint` gives the color at `around` and `along`, or none where the surface has a hole.
-pub fn Raster.fill(edit self, a: Sample, b: Sample, c: Sample, paint: fn(F64, F64) -> Color?) {
-  area = twice_area(a, b, c)
-  if area.abs() < 1e-6 { return }
+pub fn Raster.fill(edit self, a: Sample, b: Sample, c: Sample, texture: Texture) {
+  if twice_area(a, b, c).abs() < 1e-3 { return }
 
-  // How a sample changes from one pixel to the next.
-  per_column = ((b - a) * (c.y - a.y) - (c - a) * (b.y - a.y)) * (1.0 / area)
-  per_line = ((c - a) * (b.x - a.x) - (b - a) * (c.x - a.x)) * (1.0 / area)
+  var top = a, middle = b, bottom = c
+  if middle.y < top.y { (top, middle) = (middle, top) }
+  if bottom.y < middle.y { (middle, bottom) = (bottom, middle) }
+  if middle.y < top.y { (top, middle) = (middle, top) }
 
-  (left, top, width) = (@sprite.left, @sprite.top, @sprite.width)
-  first_line = pixel_after(min(a.y, min(b.y, c.y)), top, @sprite.height)
-  for line in first_line..pixel_after(max(a.y, max(b.y, c.y)), top, @sprite.height) {
-    y = F64(top + line) + 0.5
-    (from, to) = crossing(a, b, c, y)
-    first = pixel_after(min(from, to), left, width)
-    var sample = a + per_line * (y - a.y) + per_column * (F64(left + first) + 0.5 - a.x)
-    for column in first..pixel_after(max(from, to), left, width) {
-      pixel = line * width + column
-      is_in_front = F32(sample.nearness) > @nearest[pixel]
-      if is_in_front and paint(sample.around, sample.along) is some(color) {
-        @put(pixel, sample, color)
-      }
-
-      sample += per_column
-    }
+  (long, upper, lower) = (Side.of(top, bottom), Side.of(top, middle), Side.of(middle, bottom))
+  plane = Plane.through(a, b, c)
+  (left, right) = (@sprite.left, @sprite.left + @sprite.width)
+  for y in max(long.first_y, @sprite.top)..min(
+    pixel_after(bottom.y),
+    @sprite.top + @sprite.height,
+  ) {
+    one = long.x_at(y)
+    other = if y < lower.first_y { upper.x_at(y) } else { lower.x_at(y) }
+    (from, to) = (max(min(one, other), left), min(max(one, other), right))
+    if from >= to { continue }
+    line_start = (y -% @sprite.top) *% @sprite.width -% left
+    @fill_span(line_start + from, line_start + to, plane.at(from, y), plane.per_x, texture)
   }
 }
 
-fn Raster.put(edit self, pixel: Int, sample: Sample, color: Color) {
-  lit = color * sample.light + sample.shine
-  @nearest[pixel] = F32(sample.nearness)
-  edit bytes = @sprite.bytes[4 * pixel..4 * pixel + 4]
-  bytes[0] = u8(lit.x.to_int_clamped(0, 255))
-  bytes[1] = u8(lit.y.to_int_clamped(0, 255))
-  bytes[2] = u8(lit.z.to_int_clamped(0, 255))
-  bytes[3] = 255
+// The first pixel whose middle is at `position` or beyond.
+fn pixel_after(position: F64) -> Int { (position - 0.5).ceil().to_int_clamped() }
+
+// One side of a triangle, from the first line of pixels that it crosses.
+type Side { first_y: Int, x: Int, slope: Int }
+
+fn Side.of(upper: Sample, lower: Sample) -> Side {
+  first_y = pixel_after(upper.y)
+  slope = (lower.x - upper.x) / (lower.y - upper.y + 1e-9)
+  x = upper.x + slope * (F64(first_y) + 0.5 - upper.y)
+  Side { first_y, x: fixed(x + 0.5), slope: fixed(slope) }
 }
 
-// This is positive if the corners go clockwise on the screen.
-pub fn twice_area(a: Sample, b: Sample, c: Sample) -> F64 {
-  (b.x - a.x) * (c.y - a.y) - (c.x - a.x) * (b.y - a.y)
+fn Side.x_at(self, y: Int) -> Int { (@x +% @slope *% (y -% @first_y)) >> fraction_bits }
+
+fn Raster.fill_span(edit self, from: Int, to: Int, start: Fixed, step: Fixed, texture: Texture) {
+  edit nearest = @nearest[from..to]
+  edit bytes = @sprite.bytes[4 * from..4 * to]
+  var next = start
+  for pixel in 0..nearest.size {
+    here = next
+    next = here.plus(step, 1)
+    nearness = i32.wrap(here.nearness >> 12)
+    if nearness <= nearest[pixel] { continue }
+    texel = texture.texel_at(here.around, here.line)
+    if texel == hole { continue }
+
+    nearest[pixel] = nearness
+    color = lit(
+      texel,
+      u32.wrap(here.light >> fraction_bits),
+      u32.wrap(max(here.shine, 0) >> fraction_bits),
+    )
+    edit rgba = bytes[4 * pixel..4 * pixel + 4]
+    (rgba[0], rgba[1], rgba[2], rgba[3]) =
+      (u8.wrap(color >> 16), u8.wrap(color >> 8), u8.wrap(color), 255)
+  }
 }
 
-// Of `count` pixels that begin at `start`, the first whose middle is at `position` or beyond.
-fn pixel_after(position: F64, start: Int, count: Int) -> Int {
-  (position - 0.5 - F64(start)).ceil().to_int_clamped(0, count)
-}
-
-// The two places where a level line crosses a triangle's sides.
-fn crossing(a: Sample, b: Sample, c: Sample, y: F64) -> (F64, F64) {
-  if (a.y <= y) == (b.y <= y) { return (x_at(c, a, y), x_at(c, b, y)) }
-  if (a.y <= y) == (c.y <= y) { return (x_at(b, a, y), x_at(b, c, y)) }
-  (x_at(a, b, y), x_at(a, c, y))
-}
-
-fn x_at(from: Sample, to: Sample, y: F64) -> F64 {
-  from.x + (to.x - from.x) * (y - from.y) / (to.y - from.y)
+// Red and blue are far enough apart to share one multiplication.
+fn lit(texel: u32, light: u32, shine: u32) -> u32 {
+  red_and_blue = ((texel & 0xff00ff) *% light) & 0xff00ff00
+  green = ((texel & 0x00ff00) *% light) & 0x00ff0000
+  ((red_and_blue | green) >> 8) +% shine *% 0x010101
 }

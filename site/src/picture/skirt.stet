@@ -4,7 +4,7 @@ import ../physics/weave { waist_row }
 import ../rules/grid { columns }
 import ./surface { Spot, Surface }
 
-const spots_per_column = 3
+const spots_per_column = 2
 
 // Every spot is an average of knots, so smoothing never draws a skirt wider than it is.
 pub fn surface_of(cloth: Cloth) -> Surface {
@@ -45,7 +45,7 @@ fn between(knots: Surface, row: Int, fine_column: Int) -> Spot {
 
 // Gathers are finer than the grid, so they're drawn as creases of uneven depth.
 const creases = List.filled_by(spots_per_column * columns, column => {
-  0.5 + 0.5 * (F64(column) * 1.31 + 1.2 * (F64(column) * 0.37).sin()).sin()
+  0.5 + 0.5 * (F64(column) * 1.9 + 1.2 * (F64(column) * 0.37).sin()).sin()
 })
 
 // Creases are deepest where a row has much more cloth than the room that it's in.

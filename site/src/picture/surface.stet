@@ -2,7 +2,9 @@
 import vectors { vec3 }
 import ../physics/form { Point }
 import ./camera { Camera }
-import ./raster { Color, Raster, Sample, twice_area }
+import ./plane { Sample, twice_area }
+import ./raster { Raster }
+import ./texture { Texture }
 
 // `openness` is how much of the room's light gets to the point, which is less deep in a fold.
 pub data Spot { point: Point, along: F64, openness: F64 = 1.0 }
@@ -53,34 +55,29 @@ fn lit(sample: Sample, normal: Point, finish: Finish, openness: F64) -> Sample {
   bloom = finish.bloom * edge_on * edge_on
   highlight = finish.gloss * max(normal.dot(halfway_to_key), 0.0).powi(16)
   light = 0.3 + 0.72 * key * key + 0.1 * fill + 0.4 * bloom + 0.2 * highlight
-  Sample { ..sample, light: light * openness, shine: (75.0 * highlight + 35.0 * bloom) * openness }
+  shine = max(0.3 * highlight + 0.14 * bloom, 0.0) * openness
+  Sample { ..sample, light: min(light * openness, 0.99 - shine), shine }
 }
 
-pub fn Surface.draw(
-  self,
-  edit raster: Raster,
-  camera: Camera,
-  finish: Finish,
-  paint: fn(F64, F64) -> Color?,
-) {
+pub fn Surface.draw(self, edit raster: Raster, camera: Camera, finish: Finish, texture: Texture) {
   // Each ring ends with its first spot again, where `around` is 1.
   var upper = List<Faces>()
   for row in 0..@rows() {
     lower = List.filled_by(@columns + 1, column => @faces_at(row, column, camera, finish))
     for next in 1..upper.size {
-      draw_triangle(edit raster, upper[next - 1], upper[next], lower[next], paint)
-      draw_triangle(edit raster, upper[next - 1], lower[next], lower[next - 1], paint)
+      draw_triangle(edit raster, upper[next - 1], upper[next], lower[next], texture)
+      draw_triangle(edit raster, upper[next - 1], lower[next], lower[next - 1], texture)
     }
 
     upper = lower
   }
 }
 
-fn draw_triangle(edit raster: Raster, a: Faces, b: Faces, c: Faces, paint: fn(F64, F64) -> Color?) {
+fn draw_triangle(edit raster: Raster, a: Faces, b: Faces, c: Faces, texture: Texture) {
   if twice_area(a.outside, b.outside, c.outside) > 0.0 {
-    raster.fill(a.outside, b.outside, c.outside, paint)
+    raster.fill(a.outside, b.outside, c.outside, texture)
   } else {
-    raster.fill(a.inside, b.inside, c.inside, paint)
+    raster.fill(a.inside, b.inside, c.inside, texture)
   }
 }
 

@@ -3,8 +3,8 @@ import ../physics/cloth { Cloth }
 import ../rules/cut { Fabric, Trim }
 import ../rules/grid { columns }
 import ../rules/outfit { Coloring, Print }
-import ./raster { Color, color_of }
 import ./surface { Finish }
+import ./texture { Color, Texture, color_of }
 
 pub table finish_of(fabric: Fabric) -> Finish {
   :chiffon => Finish { gloss: 0.1, bloom: 0.6 }
@@ -21,71 +21,72 @@ const gold = color_of(0xffd65c)
 // These are in meters.
 const trim_depth = 0.05
 const dot_spacing = 0.07
-const seam_half_width = 0.003
+const seam_half_width = 0.004
 
-// `girth` is the length round the middle of a band of dots, which has a whole number of them.
-type DotBand { girth: F64, dots: F64 }
-
-pub type Textile {
+// The design repeats after a pair of panels, so `across` runs from 0 to 1 over two of them. `drop`
+// is in meters from the waist seam.
+type Textile {
   main: Color,
   accent: Color,
   print: Print,
-  trim: Trim,
-  panels: F64,
-  length: F64,
-  motifs: F64,  // How many coins or scallops go round the hem.
   tier_seams: List<F64>,
-  dot_bands: List<DotBand>,
+  pair_widths: List<F64>,  // The width of a pair of panels at each row of dots.
 }
 
-pub fn Textile.new(cloth: Cloth, trim: Trim, coloring: Coloring) -> Textile {
+pub fn texture_of(cloth: Cloth, trim: Trim, coloring: Coloring) -> Texture {
+  textile = Textile(cloth, coloring)
+  hem = cloth.rows[cloth.rows.size - 1]
+  trim_top = if trim == :plain { hem.drop } else { hem.drop - trim_depth }
+  motifs = (min(hem.pitch, 0.08) * F64(columns) / trim_depth).to_int_clamped()
+
+  var texture = Texture(cloth.rows[0].drop, 3072 / cloth.grid.count)
+  texture.extend(0.0, 1, (_, _) => textile.accent)
+  texture.extend(trim_top, cloth.grid.count / 2, (across, drop) => textile.color_at(across, drop))
+  texture.extend(hem.drop, motifs, (across, drop) => {
+    textile.trim_at(trim, across - 0.5, (drop - trim_top) / trim_depth)
+  })
+
+  texture
+}
+
+fn Textile.new(cloth: Cloth, coloring: Coloring) -> Textile {
   hem = cloth.rows[cloth.rows.size - 1]
   seam_rows = cloth.grid.seam_rows
-  dot_bands = List.filled_by((hem.drop / dot_spacing).to_int_clamped(0, 99) + 1, band => {
-    row = cloth.rows.first_where(row => row.drop >= (F64(band) + 0.3) * dot_spacing) else hem
-    girth = row.pitch * F64(columns)
-    DotBand { girth, dots: (girth / (1.2 * dot_spacing)).round() }
+  pair_widths = List.filled_by(dot_row_at(hem.drop) + 1, dot_row => {
+    row = cloth.rows.first_where(row => row.drop >= (F64(dot_row) + 0.3) * dot_spacing) else hem
+    2.0 * row.pitch * F64(cloth.grid.gaps_across())
   })
 
   Textile {
     main: color_of(coloring.dye.main),
     accent: color_of(coloring.dye.accent),
     print: coloring.print,
-    trim,
-    panels: F64(cloth.grid.count),
-    length: hem.drop,
-    motifs: (min(hem.pitch, 0.06) * F64(columns) / trim_depth).round(),
     tier_seams: seam_rows[2..seam_rows.size - 1].map(row => cloth.rows[row].drop),
-    dot_bands,
+    pair_widths,
   }
 }
 
-// `around` runs from 0 to 1, and `drop` is in meters from the waist seam.
-pub fn Textile.color_at(self, around: F64, drop: F64) -> Color? {
-  if drop < 0.0 { return @accent }
-  into_trim = (drop - @length) / trim_depth + 1.0
-  if @trim != :plain and into_trim > 0.0 {
-    return @trim_at(from_middle(around * @motifs), into_trim)
-  }
+fn dot_row_at(drop: F64) -> Int { (drop / dot_spacing).to_int_clamped() }
 
-  band = (drop / dot_spacing).to_int_clamped(0, @dot_bands.size - 1)
-  var to_seam = (0.5 - from_middle(around * @panels).abs()) * @dot_bands[band].girth / @panels
+fn Textile.color_at(self, across: F64, drop: F64) -> Color {
+  var to_seam = (0.5 - from_middle(2.0 * across).abs()) * @pair_widths[dot_row_at(drop)] / 2.0
   for seam in @tier_seams { to_seam = min(to_seam, (drop - seam).abs()) }
-  @print_at(around, drop, band) * min(0.75 + 0.25 * to_seam / seam_half_width, 1.0)
+  @print_at(across, drop) * min(0.7 + 0.3 * to_seam / seam_half_width, 1.0)
 }
 
 // How far a position is from the middle of the unit that it's in, from -0.5 to 0.5.
 fn from_middle(position: F64) -> F64 { position - position.floor() - 0.5 }
 
-fn Textile.print_at(self, around: F64, drop: F64, band: Int) -> Color {
+fn Textile.print_at(self, across: F64, drop: F64) -> Color {
   accent_share = match @print {
     :solid => 0.0
-    :spokes => if from_middle(around * @panels / 2.0) > 0.0 { 1.0 } else { 0.0 }
+    :spokes => if across > 0.5 { 1.0 } else { 0.0 }
     :bands => (0.14 - from_middle(drop / 0.11).abs()) * 40.0
     :dots => {
-      across = 1.2 * from_middle(around * @dot_bands[band].dots + 0.5 * F64(band))
-      down = from_middle(drop / dot_spacing)
-      (0.07 - across * across - down * down) * 60.0
+      row = dot_row_at(drop)
+      dots = (@pair_widths[row] / (1.2 * dot_spacing)).round()
+      (x, y) = (1.2 * from_middle(across * dots + 0.5 * F64(row)), from_middle(drop / dot_spacing))
+      (0.07 - x * x - y * y) * 40.0
     }
   }
 
@@ -93,9 +94,9 @@ fn Textile.print_at(self, around: F64, drop: F64, band: Int) -> Color {
 }
 
 // One motif of the trim, where `across` runs from -0.5 to 0.5 and `down` from 0 to 1.
-fn Textile.trim_at(self, across: F64, down: F64) -> Color? {
+fn Textile.trim_at(self, trim: Trim, across: F64, down: F64) -> Color? {
   from_center = (across * across + (down - 0.5) * (down - 0.5)).sqrt()
-  match @trim {
+  match trim {
     :plain => @main
     :ribbon => if 0.2 < down < 0.4 { @main } else { @accent }
     :horsehair => @main * 0.55

@@ -1,28 +1,29 @@
 import ../rules/samples { cut_of, tier }
+import ./texture { fixed, hole, lines_per_meter }
 
-const scarlet = color_of(0xe8323f)
-const cream = color_of(0xfff1dc)
+const scarlet: u32 = 0xe8323f
+const cream: u32 = 0xfff1dc
 
-fn textile_with(trim: Trim, print: Print) -> Textile {
+// The texel of a four-panel skirt whose two tiers are 40 and 20 cm deep.
+fn texel(trim: Trim, print: Print, around: F64, drop: F64) -> u32 {
   cloth = Cloth(cut_of([tier(:circle, 40), tier(:rectangle, 20)], panels: 4), 0.0)
-  Textile(cloth, trim, Coloring { dye: :scarlet, print })
+  texture = texture_of(cloth, trim, Coloring { dye: :scarlet, print })
+  texture.texel_at(fixed(around), fixed(drop * lines_per_meter))
 }
 
-test "seams are drawn between the panels and between the tiers" {
-  textile = textile_with(:plain, :solid)
-  expect textile.color_at(0.125, 0.3) == scarlet
-  expect textile.color_at(0.25, 0.3) == scarlet * 0.75
-  expect textile.color_at(0.125, 0.4) == scarlet * 0.75
+test "darker seams are drawn between the panels and between the tiers" {
+  expect texel(:plain, :solid, 0.125, 0.3) == scarlet
+  expect texel(:plain, :solid, each(0.0, 0.25, 0.5, 0.75), 0.3) < 0xd00000
+  expect texel(:plain, :solid, 0.125, 0.4) < 0xd00000
 }
 
 test "spokes color every other panel" {
-  textile = textile_with(:plain, :spokes)
-  expect [0.1, 0.4, 0.6, 0.9].filter_map(around => textile.color_at(around, 0.3))
+  expect [0.1, 0.4, 0.6, 0.9].map(around => texel(:plain, :spokes, around, 0.3))
     == [scarlet, cream, scarlet, cream]
 }
 
 test "a trim takes the last five centimeters, and there are gaps between coins" {
-  expect textile_with(:ribbon, :solid).color_at(0.1, 0.54) == scarlet
-  expect textile_with(:ribbon, :solid).color_at(0.1, 0.59) == cream
-  expect textile_with(:coins, :solid).color_at(0.0, 0.59) is none
+  expect texel(:ribbon, :solid, 0.1, 0.54) == scarlet
+  expect texel(:ribbon, :solid, 0.1, 0.59) == cream
+  expect texel(:coins, :solid, 0.0, 0.59) == hole
 }
