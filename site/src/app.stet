@@ -1,11 +1,21 @@
 import site
-import ./page/stage { Stage }
+import ./page/controls { Controls }
+import ./page/stage { SeatPicker, Stage }
 
 const config = site.Config { wasm: ["site/src/twirler"] }
 
 view Page() {
-  <main class="dark">
-    <h1>"The Twirling Skirt"</h1>
-    <Stage/>
+  <main class="studio dark">
+    <div class="theater">
+      <header>
+        <hgroup>
+          <h1>"The Twirling Skirt"</h1>
+          <p>"Swipe across the stage to spin it. Press on it to stop it dead."</p>
+        </hgroup>
+        <SeatPicker/>
+      </header>
+      <Stage/>
+      <Controls/>
+    </div>
   </main>
 }

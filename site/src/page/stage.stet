@@ -1,62 +1,89 @@
 // The canvas, and the loop that moves and draws the skirts on it.
 import browser
-import ../physics/turntable { Turntable }
-import ../picture/camera { Camera }
+import ../physics/turntable { tick }
 import ../picture/framing { Framing }
-import ../picture/raster { Sprite }
-import ../rules/presets { Preset }
-import ../twirler
-import ./scenery { Pen }
+import ../rules/pattern { draft }
+import ../rules/reach { widest_mm }
+import ../twirler { Twirler, dress }
+import ./easel { Easel }
+import ./pace { Pace }
+import ./spin
+import ./wardrobe
+
+// `tilt` is how far down the viewer looks, in radians.
+table Seat | label: Str | tilt: F64 {
+  front    | "Front"    | 0.26
+  balcony  | "Balcony"  | 0.7
+  overhead | "Overhead" | 1.5
+}
+
+var seat = Seat.front
+
+live reach = F64(wardrobe.shown.map(outfit => widest_mm(draft(outfit.cut))).max() else 0) / 2000.0
 
 pub view Stage() {
-  <canvas
-    role="img"
-    aria-label="A skirt on a dress form"
-    on.mount={await perform(element)}
-  ></canvas>
+  <div class="stage">
+    <canvas
+      role="img"
+      aria-label="Skirts on dress forms, which spin when they're dragged"
+      class.held={spin.is_held}
+      on.pointerdown={spin.grab(event)}
+      on.pointermove={spin.drag(event)}
+      on.pointerup={spin.let_go(event)}
+      on.pointercancel={spin.cancel_grab(event)}
+      on.mount={await perform(element)}
+    ></canvas>
+  </div>
+}
+
+pub view SeatPicker() {
+  <div class="segmented" role="group" aria-label="Watch from">
+    for choice in Seat.all {
+      <button aria-pressed={choice == @seat} on.click={@seat = choice}>{choice.label}</button>
+    }
+  </div>
 }
 
 fn perform(canvas: HTMLCanvasElement) {
-  pen = canvas.get_context("2d") else return
-  scratch = OffscreenCanvas(1, 1)
-  outfit = Preset.flamenco.outfit()
-  var stand = Turntable { drive: :motor(8.0) }
-  var skirt = twirler.dress(outfit, stand)
-  loop {
-    _ = await Window.next_frame()
-    skirt.follow(List.filled_by(10, _ => {
-      stand.advance()
-      stand
-    }))
+  easel = Easel.on(canvas) else return
+  var twirlers = wardrobe.shown.map(outfit => dress(outfit, spin.stand))
+  var framing = framing_for(canvas), pace = Pace()
+  if not Window.matches_media("(prefers-reduced-motion: reduce)") { spin.flick() }
 
-    canvas.width = canvas.client_width
-    canvas.height = canvas.client_height
-    framing = Framing {
-      width: F64(canvas.width),
-      height: F64(canvas.height),
-      lanes: 1,
-      reach: 0.9,
-      tilt: 0.3,
+  var last_frame = await Window.next_frame()
+  loop {
+    // A hidden tab gets no frames, and the skirts don't try to catch up afterward.
+    now = await Window.next_frame()
+    seconds = min(now - last_frame, 100.0) / 1000.0
+    last_frame = now
+
+    motion = spin.advance(seconds)
+    if spin.stand.speed != 0.0 { pace.wake() }
+    is_moving = not pace.is_resting()
+    if is_moving {
+      for edit twirler in twirlers { twirler.follow(motion) }
     }
 
-    camera = framing.camera()
-    (x, y) = framing.origin(0)
-    pen.translate(x, y)
-    scenery.draw_spotlight(pen, camera)
-    scenery.draw_turntable(pen, camera, stand.angle)
-    scenery.draw_shadow(pen, camera, skirt.hem())
-    stamp(pen, scratch, skirt.picture(Camera { ..camera, scale: 2.0 * camera.scale }), 2.0)
+    pace.count_frame(seconds, F64(motion.size) * tick)
+    before = framing
+    framing = before.eased_toward(framing_for(canvas), seconds)
+    if is_moving or framing != before { paint(easel, framing, twirlers, pace.next_sharpness()) }
   }
 }
 
-// Pixels that are put straight on the stage would wipe out what's behind them.
-fn stamp(pen: Pen, scratch: OffscreenCanvas, sprite: Sprite, sharpness: F64) {
-  scratch.width = sprite.width
-  scratch.height = sprite.height
-  scratch_pen = scratch.get_context("2d") else return
-  scratch_pen.put_image_data(ImageData(sprite.bytes, sprite.width), 0, 0)
-  pen.save()
-  pen.scale(1.0 / sharpness, 1.0 / sharpness)
-  pen.draw_image(scratch, sprite.left, sprite.top)
-  pen.restore()
+fn framing_for(canvas: HTMLCanvasElement) -> Framing {
+  Framing {
+    width: F64(canvas.client_width),
+    height: F64(canvas.client_height),
+    lanes: wardrobe.shown.size,
+    reach: @reach,
+    tilt: @seat.tilt,
+  }
+}
+
+fn paint(easel: Easel, framing: Framing, twirlers: [Twirler], sharpness: F64) {
+  easel.wipe(framing)
+  for lane, twirler in twirlers {
+    easel.paint(framing, lane, twirler, spin.stand.angle, sharpness)
+  }
 }

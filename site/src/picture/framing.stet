@@ -24,3 +24,16 @@ pub fn Framing.origin(self, lane: Int) -> (F64, F64) {
   x = @width * (F64(lane) + 0.5) / F64(@lanes)
   (x, (@height + (above - below) * @camera().scale) / 2.0)
 }
+
+// The camera glides to a new tilt or distance, but follows the canvas's size at once.
+pub fn Framing.eased_toward(self, wanted: Framing, seconds: F64) -> Framing {
+  Framing {
+    ..wanted,
+    reach: eased(@reach, wanted.reach, seconds),
+    tilt: eased(@tilt, wanted.tilt, seconds),
+  }
+}
+
+fn eased(from: F64, to: F64, seconds: F64) -> F64 {
+  if from.is_near(to, 0.001) { to } else { to + (from - to) * (-8.0 * seconds).exp() }
+}

@@ -1,0 +1,28 @@
+// The buttons under the stage.
+import icons { Icon }
+import ./spin
+
+pub view Controls() {
+  <div class="controls" role="group" aria-label="Spin the stand">
+    <button class="primary" on.click={spin.flick()}><Icon name={icons.rotate_ccw}/>"Flick"</button>
+    <button on.click={spin.stop_dead()}><Icon name={icons.hand}/>"Stop dead"</button>
+    <button aria-pressed={spin.is_slow} on.click={spin.toggle_slow_motion()}>
+      <Icon name={icons.snail}/>"Slow motion"
+    </button>
+    <div class="motor">
+      <button aria-pressed={spin.is_motor_on} on.click={spin.toggle_motor()}>
+        <Icon name={icons.infinity}/>"Keep spinning"
+      </button>
+      <input
+        type="range"
+        aria-label="Turns a minute"
+        min="20"
+        max="120"
+        step="5"
+        value={spin.motor_rpm}
+        on.input={spin.run_motor(value)}
+      />
+      <span class="rpm">"{spin.rpm} rpm"</span>
+    </div>
+  </div>
+}

@@ -1,0 +1,88 @@
+// The stand, and what the dancer does to it. Both forms turn together, so it's a fair comparison.
+import math { tau }
+import ../physics/turntable { Drive, Turntable, tick }
+import ./swipe { Swipe }
+
+const flick_speed = 10.0
+const radians_per_pixel = 0.014
+const slow_motion = 0.25
+
+// `if_canceled` carries on the spin that the hand interrupted.
+type Grip { pointer: Int, swipe: Swipe, if_canceled: Drive }
+
+pub var stand = Turntable {}
+pub var motor_rpm = 70
+pub var is_slow = false
+var grip: Grip? = none
+var spare_seconds = 0.0
+
+pub live is_motor_on = @stand.drive is :motor(_)
+pub live is_held = @grip is not none
+pub live rpm = (@stand.speed.abs() * 60.0 / tau).round().to_int_clamped()
+
+// Lets some time pass, and returns the stand as it was after each tick of it.
+pub fn advance(seconds: F64) -> List<Turntable> {
+  var remaining = @spare_seconds + if @is_slow { seconds * slow_motion } else { seconds }
+  var moving = @stand, motion = List<Turntable>()
+  while remaining >= tick {
+    moving.advance()
+    motion.push(moving)
+    remaining -= tick
+  }
+
+  (@stand, @spare_seconds) = (moving, remaining)
+  motion
+}
+
+fn drive(how: Drive) {
+  @grip = none
+  @stand.drive = how
+}
+
+// A flick adds to whatever spin there is already.
+pub fn flick() {
+  drive(:flick(@stand.speed + if @stand.speed < -0.5 { -flick_speed } else { flick_speed }))
+}
+
+pub fn stop_dead() { drive(:brake) }
+
+pub fn toggle_motor() {
+  if @is_motor_on { drive(:coast) } else { run_motor(@motor_rpm) }
+}
+
+pub fn run_motor(turns_a_minute: Int) {
+  @motor_rpm = turns_a_minute
+  speed = F64(turns_a_minute) * tau / 60.0
+  drive(:motor(if @stand.speed < -0.5 { -speed } else { speed }))
+}
+
+pub fn toggle_slow_motion() { @is_slow = not @is_slow }
+
+pub fn grab(event: PointerEvent) {
+  if event.button != 0 { return }
+  if_canceled: Drive = if @is_motor_on { @stand.drive } else { :flick(@stand.speed) }
+
+  // The stand slips a little in the hand, or it would be jerked backward.
+  drive(:hand(@stand.angle + @stand.speed / 14.0))
+  @grip = Grip { pointer: event.id, swipe: Swipe(event.client_x, event.time_stamp), if_canceled }
+}
+
+pub fn drag(event: PointerEvent) {
+  :hand(angle) = @stand.drive else return
+  if edit @grip is some(held) and held.pointer == event.id {
+    moved = held.swipe.move_to(event.client_x, event.time_stamp)
+    @stand.drive = :hand(angle + moved * radians_per_pixel)
+  }
+}
+
+pub fn let_go(event: PointerEvent) {
+  if @grip is some(held) and held.pointer == event.id {
+    speed = held.swipe.speed_at(event.time_stamp) * radians_per_pixel
+    drive(if speed == 0.0 { :brake } else { :flick(speed) })
+  }
+}
+
+// The browser cancels a touch when it turns out to be a scroll.
+pub fn cancel_grab(event: PointerEvent) {
+  if @grip is some(held) and held.pointer == event.id { drive(copy held.if_canceled) }
+}

@@ -1,0 +1,85 @@
+import test_tabs { BrowserTab, css, wait }
+import ./visit { open_still }
+
+with test_tabs
+
+// Leaves the button down.
+fn swipe(tab: BrowserTab, pixels_per_step: F64) {
+  tab.point_at(css("canvas"), 400.0, 200.0)
+  tab.pointer_down()
+  for step in 1..=4 {
+    wait(40ms)
+    tab.point_at(css("canvas"), 400.0 + pixels_per_step * F64(step), 200.0)
+  }
+}
+
+test "a swipe either way spins the stand as fast as the hand was going" {
+  set_time_limit(120s)
+  tab = open_still()
+
+  // 500 pixels a second is 7 radians a second, or 67 rpm.
+  swipe(tab, each(20.0, -20.0))
+  tab.pointer_up()
+  wait(300ms)
+  expect 60 <= visit.rpm(tab) <= 67
+}
+
+test "a hand that pauses before it lets go leaves the stand still" {
+  tab = open_still()
+  swipe(tab, 20.0)
+  wait(500ms)
+  tab.pointer_up()
+  wait(200ms)
+  expect visit.rpm(tab) == 0
+}
+
+test "a press on the stage stops the stand dead, as the button does, and turns the motor off" {
+  tab = open_still()
+  tab.click("Keep spinning")
+  wait(1s)
+  expect visit.rpm(tab) == 70 and tab.attribute("Keep spinning", "aria-pressed") == "true"
+  if each(true, false) { tab.click(css("canvas")) } else { tab.click("Stop dead") }
+  wait(300ms)
+  expect visit.rpm(tab) == 0 and tab.attribute("Keep spinning", "aria-pressed") == "false"
+}
+
+test "the slider starts the motor, and without the motor the stand runs down" {
+  tab = open_still()
+  tab.type("Turns a minute", "100")
+  wait(1s)
+  expect visit.rpm(tab) == 100
+  tab.click("Keep spinning")
+  wait(1s)
+  expect 80 < visit.rpm(tab) < 90
+}
+
+test "flicks add up, but only to the top speed" {
+  tab = open_still()
+  for _ in 0..3 {
+    tab.click("Flick")
+    wait(300ms)
+  }
+
+  expect 110 < visit.rpm(tab) <= 120
+}
+
+test "in slow motion, the motor takes four times as long to get going" {
+  tab = open_still()
+  tab.click("Slow motion")
+  tab.click("Keep spinning")
+  wait(1s)
+
+  // A quarter of a second at 16 radians a second squared makes 38 rpm.
+  expect 34 <= visit.rpm(tab) <= 42
+}
+
+test "a finger that scrolls past the stage doesn't stop the motor" {
+  tab = open_still()
+  tab.resize(390, 500)
+  tab.click("Keep spinning")
+  tab.finger_down(css("canvas"), 100.0, 20.0)
+  tab.finger_move(css("canvas"), 100.0, 140.0)
+  tab.finger_up()
+  wait(1s)
+  expect visit.rpm(tab) == 70
+}

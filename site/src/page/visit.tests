@@ -1,0 +1,19 @@
+import test_tabs { BrowserTab, css, open_blank_tab, wait }
+
+// Opens the page with its stand still. Few frames make the tests quick, and the cloth moves the
+// same.
+pub fn open_still(address: Str = "/") -> BrowserTab {
+  tab = open_blank_tab()
+  tab.set_reduced_motion(true)
+  tab.set_frame_rate(10)
+  tab.visit(address)
+  wait(300ms)
+  tab
+}
+
+pub fn text_of(tab: BrowserTab, selector: Str) -> Text { tab.texts(css(selector)).join(" | ") }
+
+// The number that a text such as "120 cm" begins with.
+pub fn number_in(text: Str) -> Int { text.cut(' ').0.to_int() else panic("that isn't a number") }
+
+pub fn rpm(tab: BrowserTab) -> Int { number_in(text_of(tab, ".rpm")) }
