@@ -60,3 +60,34 @@ hgroup p { color: var(--faint) }
 .controls { flex-wrap: wrap; padding: 0.9rem 0.75rem 1.1rem }
 .motor input { width: 7rem }
 .rpm { width: 4rem; color: var(--faint); font-variant-numeric: tabular-nums; white-space: nowrap }
+
+/* The workroom, which is beside the theater if there's room, and otherwise below it. */
+
+.workroom { background: var(--panel); min-width: 0 }
+
+.workroom > header {
+  position: sticky;
+  top: 0;
+  z-index: 1;
+  display: flex;
+  align-items: center;
+  justify-content: space-between;
+  padding: 0.5rem 1.1rem 0;
+  background: var(--panel);
+  border-bottom: 1px solid var(--line);
+}
+
+.workroom [role="tablist"] { border: 0; box-shadow: none }
+.workroom [role="tabpanel"] { display: grid; gap: 1.4rem; padding: 1rem 1.1rem 2rem }
+.workroom section { display: grid; gap: 0.5rem }
+.workroom h2 { font-size: 1.1rem; font-weight: 400; color: #fff3e0 }
+
+.choices { display: grid; grid-template-columns: repeat(3, 1fr); gap: 0.3rem }
+.choices.five { grid-template-columns: repeat(5, 1fr) }
+.choices button { min-width: 0; padding-inline: 0.2rem; font-size: 0.8rem }
+
+@media (width >= 60rem) {
+  .studio { display: grid; grid-template-columns: 1fr 25.5rem }
+  .theater { position: sticky; top: 0 }
+  .workroom { border-left: 1px solid var(--line) }
+}

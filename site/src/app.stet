@@ -1,6 +1,8 @@
 import site
+import widgets/toasts
 import ./page/controls { Controls }
 import ./page/stage { SeatPicker, Stage }
+import ./page/workroom { Workroom }
 
 const config = site.Config { wasm: ["site/src/twirler"] }
 
@@ -17,5 +19,7 @@ view Page() {
       <Stage/>
       <Controls/>
     </div>
+    <Workroom/>
+    <toasts.ToastList/>
   </main>
 }

@@ -21,9 +21,17 @@ pub unique type Twirler {
 }
 
 export fn dress(outfit: Outfit, stand: Turntable) -> Twirler {
-  cloth = Cloth(outfit.cut, stand.angle)
+  cloth = Cloth(outfit.cut, stand)
   skirt_texture = texture_of(cloth, outfit.cut.trim, outfit.coloring)
   Twirler { outfit, cloth, angle: stand.angle, skirt_texture, form_texture: mannequin.covering() }
+}
+
+// A change of color alone leaves the cloth moving as it was.
+export fn Twirler.change_into(edit self, outfit: Outfit, stand: Turntable) {
+  if outfit == @outfit { return }
+  if outfit.cut != @outfit.cut { @cloth = Cloth(outfit.cut, stand) }
+  @skirt_texture = texture_of(@cloth, outfit.cut.trim, outfit.coloring)
+  @outfit = outfit
 }
 
 // `motion` has the stand after each tick.

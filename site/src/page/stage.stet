@@ -46,7 +46,8 @@ pub view SeatPicker() {
 
 fn perform(canvas: HTMLCanvasElement) {
   easel = Easel.on(canvas) else return
-  var twirlers = wardrobe.shown.map(outfit => dress(outfit, spin.stand))
+  var worn = wardrobe.shown
+  var twirlers = worn.map(outfit => dress(outfit, spin.stand))
   var framing = framing_for(canvas), pace = Pace()
   if not Window.matches_media("(prefers-reduced-motion: reduce)") { spin.flick() }
 
@@ -56,6 +57,12 @@ fn perform(canvas: HTMLCanvasElement) {
     now = await Window.next_frame()
     seconds = min(now - last_frame, 100.0) / 1000.0
     last_frame = now
+
+    if worn != wardrobe.shown {
+      worn = wardrobe.shown
+      dress_forms(edit twirlers)
+      pace.wake()
+    }
 
     motion = spin.advance(seconds)
     if spin.stand.speed != 0.0 { pace.wake() }
@@ -68,6 +75,17 @@ fn perform(canvas: HTMLCanvasElement) {
     before = framing
     framing = before.eased_toward(framing_for(canvas), seconds)
     if is_moving or framing != before { paint(easel, framing, twirlers, pace.next_sharpness()) }
+  }
+}
+
+fn dress_forms(edit twirlers: List<Twirler>) {
+  twirlers.truncate(wardrobe.shown.size)
+  for lane, outfit in wardrobe.shown {
+    if lane < twirlers.size {
+      twirlers[lane].change_into(outfit, spin.stand)
+    } else {
+      twirlers.push(dress(outfit, spin.stand))
+    }
   }
 }
 

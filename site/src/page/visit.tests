@@ -17,3 +17,12 @@ pub fn text_of(tab: BrowserTab, selector: Str) -> Text { tab.texts(css(selector)
 pub fn number_in(text: Str) -> Int { text.cut(' ').0.to_int() else panic("that isn't a number") }
 
 pub fn rpm(tab: BrowserTab) -> Int { number_in(text_of(tab, ".rpm")) }
+
+// The strongest of red, green and blue, halfway down the stage and `share` of the way across it.
+pub fn hue_at(tab: BrowserTab, share: F64) -> Str {
+  wait(200ms)
+  stage = tab.bounding_box(css("canvas"))
+  color = tab.color_at(css("canvas"), share * stage.width, stage.height / 2.0)
+  if color.a < 255 { return "nothing" }
+  if color.r > max(color.g, color.b) { "red" } else if color.g > color.b { "green" } else { "blue" }
+}

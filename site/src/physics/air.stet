@@ -1,7 +1,6 @@
 // The air is why a fabric's weight matters. Without it, chiffon would fly just as denim does.
-import vectors { vec3 }
 import ../rules/grid { columns, knot_at }
-import ./form { Point }
+import ./form { Point, forward_at }
 import ./pose { Pose }
 import ./weave { Row, waist_row }
 
@@ -21,7 +20,7 @@ pub fn drag(edit velocities: [Point], pose: Pose, rows: [Row], seconds: F64) {
     exposure = seconds * rows[row].area / rows[row].mass
     for column, point in pose.row(row) {
       edit velocity = velocities[knot_at(row, column)]
-      wind = vec3(point.z, 0.0, -point.x) * air_spin - velocity
+      wind = forward_at(point) * air_spin - velocity
       normal = pose.normal(row, column)
       head_on = wind.dot(normal)
       velocity += normal * (head_on * share_lost(face_drag * exposure, head_on.abs()))

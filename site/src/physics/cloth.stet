@@ -1,18 +1,16 @@
 // A sewn skirt in motion.
-import math { tau }
 import vectors { vec3 }
 import ../rules/cut { Cut }
 import ../rules/grid { Grid, columns, knot_at }
 import ./air
+import ./drape { drape, gravity }
 import ./folds
-import ./form { Point, Turn, pushed_out, turn_by, turned }
+import ./form { Point, Turn, forward_at, pushed_out, turn_by, turned }
 import ./links { Hinge, Link, hinges_of, links_of }
 import ./pose { Pose }
 import ./turntable { Turntable, tick }
 import ./warp { Warp }
 import ./weave { Row, first_hanging, sew }
-
-const gravity = 9.81
 
 // Drag and friction change slowly, so they're worked out only once in this many ticks.
 const ticks_per_drag = 4
@@ -33,13 +31,10 @@ pub type Cloth {
   ticks: Int = 0,
 }
 
-// Sews a cut, and hangs it on a stand that's at `angle`.
-pub fn Cloth.new(cut: Cut, angle: F64) -> Cloth {
+// Sews a cut, and puts it on a stand that may already be spinning.
+pub fn Cloth.new(cut: Cut, stand: Turntable = Turntable {}) -> Cloth {
   weave = sew(cut)
-  folded = List.filled_by(
-    weave.rows.size * columns,
-    knot => in_folds(weave.rows[knot / columns], knot % columns),
-  )
+  folded = drape(weave.rows, stand.speed)
   var cloth = Cloth {
     grid: weave.grid,
     rows: weave.rows,
@@ -52,21 +47,20 @@ pub fn Cloth.new(cut: Cut, angle: F64) -> Cloth {
     targets: folded,
   }
 
-  turn = turn_by(angle)
+  turn = turn_by(stand.angle)
   for knot, point in folded { cloth.pose.place(knot, turned(point, turn)) }
+  cloth.ease_into(stand)
   cloth
 }
 
-// A guess at how a skirt hangs: a slim bell, with the spare cloth in slightly uneven folds.
-fn in_folds(row: Row, column: Int) -> Point {
-  folds = 11.0
-  around = tau * F64(column) / F64(columns)
-  drop = max(row.drop, 0.0)
-  bell = min(row.reach, 0.106 + 0.3 * min(drop, 0.18) + 0.12 * drop)
-  fold_depth = 1.3 * (row.reach * row.reach - bell * bell).sqrt() / folds
-  radius =
-    bell + fold_depth * (folds * around + (2.0 * around).sin() + 0.8 * (3.0 * around).cos()).sin()
-  vec3(radius * around.sin(), -0.97 * row.drop, radius * around.cos())
+// Lets the threads find their lengths without gathering speed, and then sets the cloth turning.
+fn Cloth.ease_into(edit self, stand: Turntable) {
+  for _ in 0..40 {
+    @advance(Turntable { angle: stand.angle })
+    @velocities.fill(Point.zero())
+  }
+
+  for knot, point in @pose.points { @velocities[knot] = forward_at(point) * stand.speed }
 }
 
 // Follows a stand that has just moved on by one tick.
@@ -111,7 +105,7 @@ fn Cloth.land(edit self, turn: Turn) {
 fn Cloth.rub(edit self, spin: F64) {
   for hinge in @hinges { Hinge { ..hinge, stiffness: 0.12 }.enforce(edit @velocities) }
   for knot, point in @pose.points {
-    forward = vec3(point.z, 0.0, -point.x)
+    forward = forward_at(point)
     squared = forward.length_squared() + 1e-9
     slip = spin - @velocities[knot].dot(forward) / squared
     is_touching = squared < contact_radius * contact_radius

@@ -1,3 +1,4 @@
+import math
 import ../rules/cut { Fabric }
 import ../rules/pattern { draft }
 import ../rules/reach { widest_mm }
@@ -7,7 +8,7 @@ import ./turntable { Drive, Turntable }
 
 pub data Rig { cloth: Cloth, stand: Turntable = Turntable {} }
 
-pub fn rig_for(cut: Cut) -> Rig { Rig { cloth: Cloth(cut, 0.0) } }
+pub fn rig_for(cut: Cut) -> Rig { Rig { cloth: Cloth(cut) } }
 
 pub fn Rig.run(edit self, drive: Drive, seconds: F64) {
   @stand.drive = drive
@@ -73,6 +74,17 @@ test "a sudden stop winds the skirt round the form, and then it unwinds" {
   expect rig.reading().twist > 1.5 and rig.reading().width < 0.7
   rig.run(:brake, 6.0)
   expect rig.reading().twist.abs() < 0.1
+}
+
+test "a skirt that's sewn on a spinning stand is already flying" {
+  cut = cut_of([tier(:circle, 60)])
+  stand = Turntable { angle: 2.0, speed: 8.0 }
+  var rig = Rig { cloth: Cloth(cut, stand), stand }
+  settled = spinning(cut).reading().width
+  for _ in 0..10 {
+    expect rig.reading().width.is_near(settled, 0.1) and rig.reading().twist.abs() < 0.5
+    rig.run(:motor(8.0), 0.1)
+  }
 }
 
 // Spins a skirt flat out, throws it into reverse and stops it dead.

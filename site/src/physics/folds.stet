@@ -1,9 +1,8 @@
 // Stops folds from passing through each other. Testing every fold against every other would be too
 // slow, but it's nearly as good to keep each row's knots in order round the axis.
 import math { tau }
-import vectors { vec3 }
 import ../rules/grid { columns }
-import ./form { Point }
+import ./form { Point, forward_at }
 
 // Knots are pushed apart once the angle between them is less than this.
 const crowded = 0.5 * tau / F64(columns)
@@ -20,8 +19,8 @@ pub fn spread_out(edit row: [Point]) {
 
       // The inner knot turns further, so that the pair keeps its angular momentum.
       push = 2.0 * firmness * overlap / ((a_squared + b_squared) * (a_squared + b_squared))
-      row[column] -= vec3(a.y, 0.0, -a.x) * (push * b_squared)
-      row[next] += vec3(b.y, 0.0, -b.x) * (push * a_squared)
+      row[column] -= forward_at(row[column]) * (push * b_squared)
+      row[next] += forward_at(row[next]) * (push * a_squared)
     }
   }
 }

@@ -1,3 +1,4 @@
+import vectors { vec3 }
 import ./form { turn_by, turned }
 
 fn even_ring() -> List<Point> {

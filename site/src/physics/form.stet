@@ -38,6 +38,9 @@ pub fn turned(point: Point, turn: Turn) -> Point {
   vec3(point.x * turn.x + point.z * turn.y, point.y, point.z * turn.x - point.x * turn.y)
 }
 
+// The velocity of a point that goes round the axis at one radian a second.
+pub fn forward_at(point: Point) -> Point { vec3(point.z, 0.0, -point.x) }
+
 // Cloth keeps this far from the form's surface.
 const clearance = 0.006
 

@@ -11,7 +11,7 @@ pub data Link { from: u16, to: u16, shortest: F64, longest: F64, share: F64 }
 
 // Cloth that's squeezed buckles into wrinkles finer than the grid, so it pushes back only gently.
 const push_back = 0.03
-const widest_fold = 0.075
+pub const widest_fold = 0.075
 
 // How far the weave can be skewed, in radians.
 const skew = 0.45

@@ -14,6 +14,7 @@ pub table Preset | label: Str | panels: PanelCount | fabric: Fabric | trim: Trim
   lyrical  | "Lyrical"  | 4  | :chiffon | :plain     | :orchid     | :solid
   dirndl   | "Dirndl"   | 4  | :velvet  | :ribbon    | :jade       | :bands
   bubble   | "Bubble"   | 8  | :taffeta | :plain     | :orchid     | :spokes
+  tango    | "Tango"    | 6  | :satin   | :plain     | :cornflower | :solid
 }
 
 table tiers_of(preset: Preset) -> List<Tier> {
@@ -26,6 +27,7 @@ table tiers_of(preset: Preset) -> List<Tier> {
   :lyrical  => [tier(:circle, 58, 140)]
   :dirndl   => [tier(:rectangle, 64, 250)]
   :bubble   => [tier(:circle, 52, 150), tier(:rectangle, 8, 40)]
+  :tango    => [tier(:gore, 70)]
 }
 
 fn tier(shape: Shape, depth_cm: Depth, fullness: Fullness = 100) -> Tier {
@@ -39,3 +41,10 @@ pub fn Preset.outfit(self) -> Outfit {
     coloring: Coloring { dye: @dye, print: @print },
   }
 }
+
+// A cut keeps its name in any color.
+pub fn preset_with(cut: Cut) -> Preset? {
+  Preset.all.first_where(preset => preset.outfit().cut == cut)
+}
+
+expect Preset.all.all(preset => preset_with(preset.outfit().cut) == preset)
