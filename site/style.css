@@ -14,12 +14,39 @@
 
 body { background: var(--night) }
 
-button:not(.primary, .ghost, .link) { background: var(--raised); border-color: var(--line) }
-button:not(.primary, .link, :disabled):hover { background: var(--line) }
-button[aria-pressed="true"]:not(.primary) { background: #4a3a35; border-color: var(--brass); color: #ffe3b8 }
+button:not(.primary, .ghost, [role="tab"]) { background: var(--raised) }
+button:not(.primary, :disabled, [role="tab"]):hover { background: var(--line) }
+
+.studio button[aria-pressed="true"] {
+  background: #4a3a35;
+  box-shadow: inset 0 0 0 1px var(--brass);
+  color: #ffe3b8;
+}
+
 .segmented { background: var(--raised) }
-.segmented button:not([aria-pressed="true"]) { border-color: transparent }
 input[type="range"] { accent-color: var(--brass); min-width: 0 }
+
+h2 { font: 1.2rem var(--font-heading); color: #fff3e0; letter-spacing: 0 }
+h2 small, .note { font: 0.8rem/1.4 var(--font-sans); color: var(--faint) }
+
+/* These match the dyes in rules/outfit.stet. */
+.dye-scarlet { --dye: #e8323f }
+.dye-marigold { --dye: #f9ab2b }
+.dye-jade { --dye: #1fb5a3 }
+.dye-cornflower { --dye: #5586ee }
+.dye-orchid { --dye: #b765dd }
+.dye-ivory { --dye: #f7efe0 }
+
+.swatch { flex: none; width: 1.1rem; height: 1.1rem; border-radius: 50%; background: var(--dye) }
+
+.piece { overflow: visible }
+
+.piece polygon {
+  fill: color-mix(in srgb, currentColor 30%, transparent);
+  stroke: currentColor;
+  stroke-linejoin: round;
+  vector-effect: non-scaling-stroke;
+}
 
 /* The theater: the stage, and what's round it. */
 
@@ -78,16 +105,36 @@ hgroup p { color: var(--faint) }
 }
 
 .workroom [role="tablist"] { border: 0; box-shadow: none }
-.workroom [role="tabpanel"] { display: grid; gap: 1.4rem; padding: 1rem 1.1rem 2rem }
-.workroom section { display: grid; gap: 0.5rem }
-.workroom h2 { font-size: 1.1rem; font-weight: 400; color: #fff3e0 }
+.workroom [role="tabpanel"] { display: grid; gap: 1.1rem; padding: 1rem 1.1rem 2rem }
+.workroom section { display: grid; gap: 0.45rem; outline: 0 }
+.workroom h2 { display: flex; align-items: baseline; justify-content: space-between }
 
 .choices { display: grid; grid-template-columns: repeat(3, 1fr); gap: 0.3rem }
 .choices.five { grid-template-columns: repeat(5, 1fr) }
 .choices button { min-width: 0; padding-inline: 0.2rem; font-size: 0.8rem }
+.choices small { color: var(--faint); font-size: 0.7rem }
+.choices.four { grid-template-columns: repeat(4, 1fr) }
+.choices.six { grid-template-columns: repeat(6, 1fr) }
+
+.shapes button { height: 2.5rem; gap: 0.3rem; justify-content: start }
+.shapes .piece { flex: none; width: 2.2rem; height: 1.6rem }
+
+.tier { display: grid; gap: 0.45rem; padding: 0.6rem; border: 1px dashed var(--line); border-radius: 0.6rem }
+.tier header { display: flex; align-items: center; justify-content: space-between }
+.tier h3 { font-size: 0.85rem }
+
+.slider { grid-template-columns: 3rem 1fr 3rem; gap: 0.5rem; align-items: center; font-weight: 400 }
+.slider span { text-align: end; font-variant-numeric: tabular-nums; white-space: nowrap }
 
 @media (width >= 60rem) {
-  .studio { display: grid; grid-template-columns: 1fr 25.5rem }
-  .theater { position: sticky; top: 0 }
-  .workroom { border-left: 1px solid var(--line) }
+  .studio { display: grid; grid-template-columns: minmax(0, 1fr) 25.5rem }
+
+  .workroom {
+    position: sticky;
+    top: 0;
+    grid-row: span 2;
+    height: 100dvh;
+    overflow-y: auto;
+    border-left: 1px solid var(--line);
+  }
 }

@@ -1,7 +1,9 @@
 // The two outfits, and which of them is being worked on.
 import widgets/toasts
-import ../rules/outfit { Outfit }
+import ../rules/cut { Fabric, PanelCount, Trim }
+import ../rules/outfit { Dye, Outfit, Print }
 import ../rules/presets { Preset, preset_with }
+import ../rules/tiers { Tier }
 
 pub table Lane | label: Str {
   left         | "Left"
@@ -32,3 +34,19 @@ pub action wear(preset: Preset) {
     @outfits[index] = replaced
   }
 }
+
+pub fn set_tier(index: Size, tier: Tier) { @outfits[Int(@selected)].cut.tiers.set(index, tier) }
+
+pub fn add_tier() { @outfits[Int(@selected)].cut.tiers.add_ruffle() }
+
+pub fn remove_tier(index: Size) { @outfits[Int(@selected)].cut.tiers.remove(index) }
+
+pub fn set_panels(panels: PanelCount) { @outfits[Int(@selected)].cut.panels = panels }
+
+pub fn set_fabric(fabric: Fabric) { @outfits[Int(@selected)].cut.fabric = fabric }
+
+pub fn set_trim(trim: Trim) { @outfits[Int(@selected)].cut.trim = trim }
+
+pub fn set_dye(dye: Dye) { @outfits[Int(@selected)].coloring.dye = dye }
+
+pub fn set_print(print: Print) { @outfits[Int(@selected)].coloring.print = print }

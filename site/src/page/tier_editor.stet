@@ -1,0 +1,55 @@
+// The controls for a skirt's tiers.
+import icons { Icon }
+import ../rules/pattern { Panel }
+import ../rules/tiers { Shape, Tier, max_length_cm, max_tiers, min_depth_cm }
+import ./piece { Piece }
+import ./wardrobe
+import ./wording
+
+pub view TierEditor() {
+  live tiers = wardrobe.outfit.cut.tiers
+
+  <section tabindex="-1">
+    <h2>"Tiers " <small>"{@tiers.length_cm()} cm long, of at most {max_length_cm}"</small></h2>
+    for index, tier in @tiers.list key index { <TierCard index={index} tier={tier}/> }
+    <button disabled={@tiers.list.size == max_tiers} on.click={wardrobe.add_tier()}>
+      <Icon name={icons.plus}/>"Add a tier"
+    </button>
+  </section>
+}
+
+view TierCard(index: Size, tier: Tier) {
+  live cut = wardrobe.outfit.cut
+  live number = index + 1
+
+  if index >= @cut.tiers.list.size { return }
+  <div class="tier" role="group" aria-label="Tier {@number}">
+    if @cut.tiers.list.size > 1 {
+      <header>
+        <h3>"Tier {@number}"</h3>
+        <button class="ghost icon small" aria-label="Remove tier {@number}" on.click={wardrobe.remove_tier(index)}>
+          <Icon name={icons.x}/>
+        </button>
+      </header>
+    }
+    <div class="choices shapes">
+      for shape in Shape.all {
+        <button aria-label="{shape.label} for tier {@number}" aria-pressed={shape == tier.shape} on.click={wardrobe.set_tier(index, Tier { ..tier, shape })}>
+          <Piece panel={Panel { shape, top: 170, depth: 400 }} count={6}/>
+          {shape.label}
+        </button>
+      }
+    </div>
+    <label class="slider">
+      "Length"
+      <input type="range" aria-label="Length of tier {@number}" min={min_depth_cm} max={@cut.tiers.room_for(index)} value={tier.depth_cm} on.input={wardrobe.set_tier(index, Tier { ..tier, depth_cm: value })}/>
+      <span>"{tier.depth_cm} cm"</span>
+    </label>
+    <label class="slider">
+      "Gather"
+      <input type="range" aria-label="Gather of tier {@number}" min="40" max="250" step="5" value={tier.fullness} on.input={wardrobe.set_tier(index, Tier { ..tier, fullness: value })}/>
+      <span>"× {(F64(tier.fullness) / 100.0).to_fixed(2)}"</span>
+    </label>
+    <p class="note seam">{wording.seam_above(@cut, index)}</p>
+  </div>
+}

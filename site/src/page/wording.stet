@@ -1,0 +1,26 @@
+// Puts a pattern's numbers into words.
+import ../rules/cut { Cut }
+import ../rules/pattern { draft, top_wanted }
+
+pub fn centimeters(mm: Int) -> Text { "{(mm + 5) / 10} cm" }
+
+pub fn length(mm: Int) -> Text {
+  if mm < 3000 { centimeters(mm) } else { "{(F64(mm) / 1000.0).to_fixed(1)} m" }
+}
+
+// Says what happens in the seam at the top of a tier.
+pub fn seam_above(cut: Cut, tier: Size) -> Text {
+  pattern = draft(cut)
+  (upper, lower) = (pattern.rings[tier].bottom(cut.panels), pattern.rings[tier + 1].top)
+  (above, own) = (length(upper * cut.panels), length(lower * cut.panels))
+  seam = if lower > upper {
+    "Its {own} top is gathered onto the {above} above."
+  } else if lower < upper {
+    "The {above} above is gathered onto its {own} top."
+  } else {
+    "Its {own} top is sewn on flat."
+  }
+
+  was_widened = lower > top_wanted(cut.tiers.list[tier], upper)
+  if was_widened { "{seam} Any less wouldn't go round the form." } else { seam }
+}

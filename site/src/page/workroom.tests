@@ -1,0 +1,58 @@
+import test_tabs { css }
+import ./visit { hue_at, open_still, text_of }
+
+with test_tabs
+
+test "each tier says how its seam is gathered" {
+  tab = open_still()
+  expect text_of(tab, ".seam") == "Its 67 cm top is sewn on flat."
+
+  // The circle's hem is 67 + 2 pi 62 = 457 cm.
+  tab.click("Add a tier")
+  expect tab.texts(css(".seam"))[1] == "Its 7.3 m top is gathered onto the 4.6 m above."
+  tab.type("Gather of tier 2", "50")
+  expect tab.texts(css(".seam"))[1] == "The 4.6 m above is gathered onto its 228 cm top."
+  tab.click("Rectangle for tier 1")
+  expect tab.texts(css(".seam")) == [
+    "Its 101 cm top is gathered onto the 67 cm above. Any less wouldn't go round the form.",
+    "Its 101 cm top is sewn on flat. Any less wouldn't go round the form.",
+  ]
+}
+
+test "tiers can be added until there are four, and removed until there's one" {
+  tab = open_still()
+  tab.click("Flick")
+  for _ in 0..3 { tab.click("Add a tier") }
+  expect tab.is_disabled("Add a tier") and tab.is_visible("95 cm long, of at most 95")
+  tab.type("Length of tier 2", "10")
+  expect tab.is_visible("87 cm long, of at most 95")
+  for label in ["Remove tier 4", "Remove tier 1", "Remove tier 2"] { tab.click(label) }
+  expect text_of(tab, ".slider span") == "10 cm | × 1.60"
+  expect tab.value("Length of tier 1") == "10" and not tab.is_visible("Remove tier 1")
+}
+
+test "a slider follows a change of costume, even past the end that it had" {
+  tab = open_still()
+  tab.click("Prairie")
+  tab.click("Dervish")
+  expect tab.value("Length of tier 1") == "92"
+}
+
+test "a cut that a costume replaced can be had back, on the form that it was on" {
+  tab = open_still()
+  tab.click("Kathak")
+  expect not tab.is_visible("Undo")
+  tab.type("Length of tier 1", "33")
+  tab.click("Tango")
+  tab.click("Right skirt")
+  tab.click("Undo")
+  expect tab.value("Length of tier 1") == "72"
+  tab.click("Left skirt")
+  expect tab.value("Length of tier 1") == "33"
+}
+
+test "a dye colors the skirt on the stage" {
+  tab = open_still()
+  tab.click("Cornflower")
+  expect [hue_at(tab, 0.25), hue_at(tab, 0.75)] == ["blue", "green"]
+}
