@@ -83,6 +83,22 @@ hgroup p { color: var(--faint) }
 
 .stage canvas.held { cursor: grabbing }
 
+.legend { position: absolute; inset: auto 1rem 0.2rem; text-align: center; pointer-events: none }
+
+.captions { display: grid; grid-auto-flow: column; grid-auto-columns: 1fr; justify-items: center }
+.caption { width: min(19rem, 88%); padding-top: 0.4rem; text-align: center }
+.caption h2 { font-size: 1.45rem; white-space: nowrap }
+.caption em { color: color-mix(in srgb, var(--dye) 60%, white) }
+.caption dl { display: grid; grid-template-columns: repeat(3, 1fr); gap: 0 }
+.caption dl div { display: block }
+.caption dt { color: var(--faint); font-size: 0.75rem; font-weight: 400 }
+.caption dd { margin: 0; font-variant-numeric: tabular-nums }
+
+/* The whole bar is what the pattern allows. The widest flare and the present one lie on it. */
+.gauge { display: grid; justify-items: center; margin: 0.4rem 0; border-radius: 3px; background: var(--line) }
+.gauge div { grid-area: 1 / 1; height: 5px; border-radius: 3px; background: var(--dye) }
+.gauge div:first-child { opacity: 0.4 }
+
 .controls, .motor { display: flex; gap: 0.5rem; align-items: center; justify-content: center }
 .controls { flex-wrap: wrap; padding: 0.9rem 0.75rem 1.1rem }
 .motor input { width: 7rem }
@@ -123,7 +139,8 @@ hgroup p { color: var(--faint) }
 .tier header { display: flex; align-items: center; justify-content: space-between }
 .tier h3 { font-size: 0.85rem }
 
-.slider { grid-template-columns: 3rem 1fr 3rem; gap: 0.5rem; align-items: center; font-weight: 400 }
+.slider { display: grid; grid-template-columns: 3rem 1fr 3rem; gap: 0.5rem; align-items: center; font-weight: 400 }
+.slider > * { grid-column: auto }
 .slider span { text-align: end; font-variant-numeric: tabular-nums; white-space: nowrap }
 
 @media (width >= 60rem) {

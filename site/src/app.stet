@@ -1,5 +1,6 @@
 import site
 import widgets/toasts
+import ./page/captions { Captions }
 import ./page/controls { Controls }
 import ./page/stage { SeatPicker, Stage }
 import ./page/workroom { Workroom }
@@ -17,6 +18,7 @@ view Page() {
         <SeatPicker/>
       </header>
       <Stage/>
+      <Captions/>
       <Controls/>
     </div>
     <Workroom/>

@@ -2,6 +2,7 @@
 // only a handle to it.
 import ./physics/cloth { Cloth }
 import ./physics/form { Point }
+import ./physics/record { Outline, Record, Report }
 import ./physics/turntable { Turntable }
 import ./picture/camera { Camera }
 import ./picture/mannequin
@@ -12,10 +13,13 @@ import ./picture/textile { finish_of, texture_of }
 import ./picture/texture { Texture }
 import ./rules/outfit { Outfit }
 
+const ticks_per_look = 10
+
 pub unique type Twirler {
   outfit: Outfit,
   cloth: Cloth,
   angle: F64,
+  record: Record = Record(),
   skirt_texture: Texture,
   form_texture: Texture,
 }
@@ -36,11 +40,19 @@ export fn Twirler.change_into(edit self, outfit: Outfit, stand: Turntable) {
 
 // `motion` has the stand after each tick.
 export fn Twirler.follow(edit self, motion: [Turntable]) {
-  for stand in motion {
-    @cloth.advance(stand)
+  for moment in motion.chunks(ticks_per_look) {
+    for stand in moment { @cloth.advance(stand) }
+    stand = moment[moment.size - 1]
+    @record.observe(@cloth, stand)
     @angle = stand.angle
   }
 }
+
+export fn Twirler.report(self) -> Report { @record.report }
+
+export fn Twirler.outline(self) -> Outline { @record.outline }
+
+export fn Twirler.forget_best(edit self) { @record.forget_best() }
 
 export fn Twirler.picture(self, camera: Camera) -> Sprite {
   hem = @hem()

@@ -1,5 +1,6 @@
 // The buttons under the stage.
 import icons { Icon }
+import ./results
 import ./spin
 
 pub view Controls() {
@@ -24,5 +25,6 @@ pub view Controls() {
       />
       <span class="rpm">"{spin.rpm} rpm"</span>
     </div>
+    <button disabled={not results.has_outlines} on.click={results.clear()}><Icon name={icons.eraser}/>"Clear outlines"</button>
   </div>
 }

@@ -3,8 +3,9 @@ import browser
 import ../picture/camera { Camera }
 import ../picture/framing { Framing }
 import ../picture/raster { Sprite }
-import ../twirler { Twirler }
+import ./ghost { Ghost }
 import ./scenery { Pen }
+import ./troupe { Troupe }
 
 // Pixels that are put straight on the stage would wipe out what's behind them, so each sprite goes
 // by way of `scratch`.
@@ -14,7 +15,7 @@ pub fn Easel.on(canvas: HTMLCanvasElement) -> Easel? {
   Easel { pen: try canvas.get_context("2d"), scratch: OffscreenCanvas(1, 1) }
 }
 
-pub fn Easel.wipe(self, framing: Framing) {
+fn Easel.wipe(self, framing: Framing) {
   density = min(window.device_pixel_ratio, 2.0)
   canvas = @pen.canvas
   canvas.width = (framing.width * density).round().to_int_clamped(1, 8192)
@@ -23,23 +24,33 @@ pub fn Easel.wipe(self, framing: Framing) {
 }
 
 // `sharpness` is how many of the sprite's pixels there are to each CSS pixel.
-pub fn Easel.paint(
-  self,
-  framing: Framing,
-  lane: Int,
-  twirler: Twirler,
-  angle: F64,
-  sharpness: F64,
-) {
+pub fn Easel.paint(self, framing: Framing, troupe: Troupe, angle: F64, sharpness: F64) {
+  @wipe(framing)
   camera = framing.camera()
-  (x, y) = framing.origin(lane)
-  @pen.save()
-  @pen.translate(x, y)
-  scenery.draw_spotlight(@pen, camera)
-  scenery.draw_turntable(@pen, camera, angle)
-  scenery.draw_shadow(@pen, camera, twirler.hem())
-  @stamp(twirler.picture(Camera { ..camera, scale: sharpness * camera.scale }), sharpness)
-  @pen.restore()
+  ghosts = List.filled_by(troupe.twirlers.size, lane => ghost_of(troupe, lane))
+  for lane, twirler in troupe.twirlers {
+    (x, y) = framing.origin(lane)
+    @pen.save()
+    @pen.translate(x, y)
+    scenery.draw_spotlight(@pen, camera)
+    scenery.draw_turntable(@pen, camera, angle)
+    scenery.draw_shadow(@pen, camera, twirler.hem())
+    for owner, ghost in ghosts { ghost.draw(@pen, camera, :far, is_rival: owner != lane) }
+    @stamp(twirler.picture(Camera { ..camera, scale: sharpness * camera.scale }), sharpness)
+    for owner, ghost in ghosts { ghost.draw(@pen, camera, :near, is_rival: owner != lane) }
+    @pen.restore()
+  }
+}
+
+// An outline is faint while its skirt still fills it, and brightens as the skirt falls away.
+fn ghost_of(troupe: Troupe, lane: Size) -> Ghost {
+  report = troupe.twirlers[lane].report()
+  fallen = (report.best?.width else 0.0) - report.width
+  Ghost {
+    outline: troupe.twirlers[lane].outline(),
+    dye: troupe.outfits[lane].coloring.dye,
+    strength: if report.manner == :hanging { 1.0 } else { (4.0 * fallen).clamp(0.15, 1.0) },
+  }
 }
 
 fn Easel.stamp(self, sprite: Sprite, sharpness: F64) {

@@ -4,10 +4,11 @@ import ../physics/turntable { tick }
 import ../picture/framing { Framing }
 import ../rules/pattern { draft }
 import ../rules/reach { widest_mm }
-import ../twirler { Twirler, dress }
 import ./easel { Easel }
 import ./pace { Pace }
+import ./results
 import ./spin
+import ./troupe { Troupe }
 import ./wardrobe
 
 // `tilt` is how far down the viewer looks, in radians.
@@ -33,6 +34,12 @@ pub view Stage() {
       on.pointercancel={spin.cancel_grab(event)}
       on.mount={await perform(element)}
     ></canvas>
+    if results.has_outlines {
+      <p class="note legend">
+        "Each skirt leaves its widest outline in the air."
+        if wardrobe.is_comparing { " The dashed one is the other’s." }
+      </p>
+    }
   </div>
 }
 
@@ -46,9 +53,7 @@ pub view SeatPicker() {
 
 fn perform(canvas: HTMLCanvasElement) {
   easel = Easel.on(canvas) else return
-  var worn = wardrobe.shown
-  var twirlers = worn.map(outfit => dress(outfit, spin.stand))
-  var framing = framing_for(canvas), pace = Pace()
+  var troupe = Troupe(), framing = framing_for(canvas), pace = Pace()
   if not Window.matches_media("(prefers-reduced-motion: reduce)") { spin.flick() }
 
   var last_frame = await Window.next_frame()
@@ -58,34 +63,19 @@ fn perform(canvas: HTMLCanvasElement) {
     seconds = min(now - last_frame, 100.0) / 1000.0
     last_frame = now
 
-    if worn != wardrobe.shown {
-      worn = wardrobe.shown
-      dress_forms(edit twirlers)
-      pace.wake()
-    }
-
+    if troupe.update(wardrobe.shown, results.clearings, spin.stand) { pace.wake() }
     motion = spin.advance(seconds)
     if spin.stand.speed != 0.0 { pace.wake() }
     is_moving = not pace.is_resting()
     if is_moving {
-      for edit twirler in twirlers { twirler.follow(motion) }
+      troupe.follow(motion)
+      results.publish(troupe.twirlers.map(twirler => twirler.report()))
     }
 
     pace.count_frame(seconds, F64(motion.size) * tick)
     before = framing
     framing = before.eased_toward(framing_for(canvas), seconds)
-    if is_moving or framing != before { paint(easel, framing, twirlers, pace.next_sharpness()) }
-  }
-}
-
-fn dress_forms(edit twirlers: List<Twirler>) {
-  twirlers.truncate(wardrobe.shown.size)
-  for lane, outfit in wardrobe.shown {
-    if lane < twirlers.size {
-      twirlers[lane].change_into(outfit, spin.stand)
-    } else {
-      twirlers.push(dress(outfit, spin.stand))
-    }
+    if is_moving or framing != before { easel.paint(framing, troupe, spin.stand.angle, pace.next_sharpness()) }
   }
 }
 
@@ -96,12 +86,5 @@ fn framing_for(canvas: HTMLCanvasElement) -> Framing {
     lanes: wardrobe.shown.size,
     reach: @reach,
     tilt: @seat.tilt,
-  }
-}
-
-fn paint(easel: Easel, framing: Framing, twirlers: [Twirler], sharpness: F64) {
-  easel.wipe(framing)
-  for lane, twirler in twirlers {
-    easel.paint(framing, lane, twirler, spin.stand.angle, sharpness)
   }
 }

@@ -4,6 +4,8 @@ import ../rules/pattern { draft, top_wanted }
 
 pub fn centimeters(mm: Int) -> Text { "{(mm + 5) / 10} cm" }
 
+pub fn measured(meters: F64) -> Text { centimeters((meters * 1000.0).to_int_clamped(0, 99_999)) }
+
 pub fn length(mm: Int) -> Text {
   if mm < 3000 { centimeters(mm) } else { "{(F64(mm) / 1000.0).to_fixed(1)} m" }
 }

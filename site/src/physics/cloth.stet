@@ -29,6 +29,7 @@ pub type Cloth {
   waistband: List<Point>,  // Its knots, before the stand has turned.
   targets: List<Point>,    // Where each knot is heading, during a tick.
   ticks: Int = 0,
+  guessed_until: Int = 0,
 }
 
 // Sews a cut, and puts it on a stand that may already be spinning.
@@ -61,7 +62,11 @@ fn Cloth.ease_into(edit self, stand: Turntable) {
   }
 
   for knot, point in @pose.points { @velocities[knot] = forward_at(point) * stand.speed }
+  if not stand.is_still() { @guessed_until = @ticks + (1.0 / tick).to_int_clamped() }
 }
+
+// For a second after it's sewn in mid-spin, a skirt's shape owes more to `drape` than to its motion.
+pub fn Cloth.is_still_a_guess(self) -> Bool { @ticks < @guessed_until }
 
 // Follows a stand that has just moved on by one tick.
 pub fn Cloth.advance(edit self, stand: Turntable) {

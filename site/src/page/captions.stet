@@ -1,0 +1,44 @@
+// The words and figures under each form.
+import ../physics/record { Manner, Report }
+import ../rules/pattern { draft }
+import ../rules/reach { widest_mm }
+import ./results
+import ./wardrobe { Lane }
+import ./wording { centimeters, measured }
+
+table describe(manner: Manner) -> Str {
+  :hanging => "hangs"
+  :swaying => "sways"
+  :rippling => "ripples"
+  :floating => "floats"
+  :belling => "bells out"
+  :wrapping => "wraps"
+}
+
+pub view Captions() {
+  <div class="captions">
+    for place, lane in wardrobe.lanes key place {
+      <Caption lane={lane} report={results.reports.get(place) else Report {}}/>
+    }
+  </div>
+}
+
+view Caption(lane: Lane, report: Report) {
+  live outfit = wardrobe.outfits[Int(lane)]
+  live limit_mm = widest_mm(draft(@outfit.cut))
+  live widest = report.best?.width
+
+  percent_a_meter = 100_000.0 / F64(@limit_mm)
+  <div class="caption dye-{@outfit.coloring.dye.name}">
+    <h2>"{wardrobe.name_in(lane)} " <em>{describe(report.manner)}</em></h2>
+    <div class="gauge">
+      <div style.width="{(@widest else 0.0) * percent_a_meter}%"></div>
+      <div style.width="{report.width * percent_a_meter}%"></div>
+    </div>
+    <dl>
+      <div><dt>"Now"</dt><dd class="now">{measured(report.width)}</dd></div>
+      <div><dt>"Widest"</dt><dd class="widest">{@widest.map(measured) else "–"}</dd></div>
+      <div><dt>"Pattern allows"</dt><dd class="limit">{centimeters(@limit_mm)}</dd></div>
+    </dl>
+  </div>
+}

@@ -1,0 +1,73 @@
+import test_tabs { BrowserTab, css, wait }
+import ./visit { number_in, open_still, text_of }
+
+with test_tabs
+
+fn figures(tab: BrowserTab, selector: Str) -> List<Int> { tab.texts(css(selector)).map(number_in) }
+
+fn twirled() -> BrowserTab {
+  tab = open_still()
+  tab.type("Turns a minute", "90")
+  wait(3s)
+  tab
+}
+
+// Whether anything is drawn in the air, well to one side of the left form.
+fn is_air_marked(tab: BrowserTab) -> Bool {
+  stage = tab.bounding_box(css("canvas"))
+  x = 0.25 * stage.width - 0.25 * stage.height
+  for y in 0..(0.3 * stage.height).to_int_clamped() by 2 {
+    if tab.color_at(css("canvas"), x, 0.25 * stage.height + F64(y)).a > 0 { return true }
+  }
+
+  false
+}
+
+test "the captions say how each skirt flies, and how near it is to its pattern's limit" {
+  set_time_limit(120s)
+  tab = twirled()
+  expect text_of(tab, ".caption h2") == "Swing floats | Ballroom ripples"
+
+  // Each can open flat, to twice its length and the waist's 21 cm.
+  expect figures(tab, ".limit") == [145, 165]
+  (now, widest) = (figures(tab, ".now"), figures(tab, ".widest"))
+  expect 135 <= now[0] <= widest[0] <= 145 and 146 <= now[1] <= widest[1] <= 165
+
+  bar = tab.bounding_box(css(".dye-jade .gauge")).width
+  filled = tab.bounding_box(css(".dye-jade .gauge div:last-child")).width
+  expect (165.0 * filled / bar).is_near(F64(now[1]), 1.0)
+}
+
+test "a stop wraps the skirts, and their outlines hang in the air until they're cleared" {
+  set_time_limit(120s)
+  tab = twirled()
+  tab.click("Stop dead")
+  wait(700ms)
+  expect tab.texts(css(".caption h2"))[0] == "Swing wraps"
+  widest = figures(tab, ".widest")
+  wait(3s)
+  expect figures(tab, ".widest") == widest and figures(tab, ".now")[0] < 60
+  expect is_air_marked(tab)
+
+  tab.click("Clear outlines")
+  wait(200ms)
+  expect text_of(tab, ".widest") == "– | –" and tab.is_disabled("Clear outlines")
+  expect not is_air_marked(tab)
+}
+
+test "a new color keeps the outlines, but a new cut clears both" {
+  set_time_limit(120s)
+  tab = open_still()
+  tab.click("Flick")
+  wait(500ms)
+  tab.click("Stop dead")
+  tab.click("Orchid")
+  wait(300ms)
+  expect figures(tab, ".widest").size == 2
+  tab.click("Half circle for tier 1")
+  wait(200ms)
+  expect text_of(tab, ".widest") == "– | –"
+
+  // A half circle's hem is 67 + 62 pi = 262 cm round.
+  expect figures(tab, ".limit") == [83, 165]
+}

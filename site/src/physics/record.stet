@@ -1,0 +1,64 @@
+// Watches a skirt, names what it's doing, and remembers its best.
+import ../rules/grid { columns }
+import ./cloth { Cloth }
+import ./form { Point }
+import ./measure { Reading }
+import ./pose { Pose }
+import ./turntable { Turntable }
+import ./weave { waist_row }
+
+pub type Manner = hanging | swaying | rippling | floating | belling | wrapping
+
+// `limit` is the widest that the pattern allows.
+fn manner_of(reading: Reading, limit: F64) -> Manner {
+  if reading.twist.abs() > 0.7 and reading.width < max(0.6 * limit, 0.45) { return :wrapping }
+  if reading.speed < 0.15 { return :hanging }
+  if reading.width > 0.85 * limit and reading.waviness < 0.15 {
+    return if reading.lift > 0.45 { :floating } else { :belling }
+  }
+
+  if reading.lift > 0.12 and reading.speed > 1.0 { :rippling } else { :swaying }
+}
+
+// A pose, as its hem and a few lines from there to the waist.
+pub data Outline { hem: List<Point> = [], ribs: List<List<Point>> = [] }
+
+const rib_count = 24
+
+fn outline_of(pose: Pose) -> Outline {
+  ribs = List.filled_by(rib_count, rib => {
+    List.filled_by(pose.hem_row(), step => pose.at(waist_row + step, rib * columns / rib_count))
+  })
+
+  Outline { hem: pose.row(pose.hem_row()), ribs }
+}
+
+// `wind` is the furthest that the hem has twisted while the stand was still.
+pub data Best { width: F64 = 0.0, lift: F64 = 0.0, wind: F64 = 0.0 }
+
+// `best` is none until the stand has turned.
+pub data Report { manner: Manner = :hanging, width: F64 = 0.0, best: Best? = none }
+
+pub type Record {
+  pub readonly report: Report = Report {},
+  pub readonly outline: Outline = Outline {},
+}
+
+pub fn Record.new() -> Record { Record {} }
+
+pub fn Record.forget_best(edit self) { (@report.best, @outline) = (none, Outline {}) }
+
+pub fn Record.observe(edit self, cloth: Cloth, stand: Turntable) {
+  reading = measure.read(cloth)
+  limit = 2.0 * (cloth.rows.map(row => row.reach).max() else panic("a skirt has rows"))
+  (@report.manner, @report.width) = (manner_of(reading, limit), reading.width)
+  if cloth.is_still_a_guess() or (stand.is_still() and @report.best is none) { return }
+
+  best = @report.best else Best {}
+  if reading.width > best.width { @outline = outline_of(cloth.pose) }
+  @report.best = Best {
+    width: max(best.width, reading.width),
+    lift: max(best.lift, reading.lift),
+    wind: if stand.is_still() { max(best.wind, reading.twist.abs()) } else { best.wind },
+  }
+}

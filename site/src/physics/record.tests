@@ -1,0 +1,50 @@
+import ../rules/presets { Preset }
+import ./cloth { Rig, rig_for }
+import ./turntable { Drive }
+
+// Returns every width that it saw.
+fn Record.watch(edit self, edit rig: Rig, drive: Drive, tenths: Size) -> ignorable List<F64> {
+  List.filled_by(tenths, _ => {
+    rig.run(drive, 0.1)
+    @observe(rig.cloth, rig.stand)
+    @report.width
+  })
+}
+
+test "at the same speed, the cut decides how a skirt flies" {
+  (preset, manner) = each(
+    (Preset.swing, Manner.floating),
+    (Preset.ballroom, Manner.rippling),
+    (Preset.dirndl, Manner.belling),
+  )
+  var rig = rig_for(preset.outfit().cut), record = Record()
+  record.watch(edit rig, :motor(8.0), 50)
+  expect record.report.manner == manner
+}
+
+test "a skirt wraps and then hangs after a stop, and its widest outline stays" {
+  var rig = rig_for(Preset.swing.outfit().cut), record = Record()
+  record.watch(edit rig, :brake, 10)
+  expect record.report.best is none and record.outline.hem.is_empty()
+
+  var widths = record.watch(edit rig, :motor(-8.0), 30)
+  expect record.report.best?.wind == 0.0
+  widths += record.watch(edit rig, :brake, 7)
+  expect record.report.manner == :wrapping
+  widths += record.watch(edit rig, :brake, 50)
+  expect record.report.manner == :hanging
+
+  best = record.report.best else panic("it has been spun")
+  expect widths.max() == best.width and best.wind > 1.5
+  outline_width = 2.0 * record.outline.hem.sum(point => point.xz().length()) / 96.0
+  expect outline_width.is_near(best.width, 1e-9)
+}
+
+test "a skirt that's sewn in mid-spin sets no record until it has found its own shape" {
+  stand = Turntable { speed: 8.0 }
+  var rig = Rig { cloth: Cloth(Preset.lyrical.outfit().cut, stand), stand }, record = Record()
+  record.watch(edit rig, :motor(8.0), 9)
+  expect record.report.best is none
+  record.watch(edit rig, :motor(8.0), 2)
+  expect record.report.best is not none
+}
