@@ -12,7 +12,7 @@
   --faint: #b9acc0;
 }
 
-body { background: var(--night) }
+body, .studio { background: var(--night) }
 
 button:not(.primary, .ghost, [role="tab"]) { background: var(--raised) }
 button:not(.primary, :disabled, [role="tab"]):hover { background: var(--line) }
@@ -53,7 +53,7 @@ h2 small, .note { font: 0.8rem/1.4 var(--font-sans); color: var(--faint) }
 .theater {
   display: flex;
   flex-direction: column;
-  height: max(100dvh, 34rem);
+  height: max(100dvh - 3.2rem, 34rem);
   min-width: 0;
   background: radial-gradient(ellipse 75% 60% at 50% 48%, #35243d, var(--night));
 }
@@ -79,6 +79,7 @@ hgroup p { color: var(--faint) }
   cursor: grab;
   touch-action: pan-y;
   user-select: none;
+  mask-image: linear-gradient(to top, transparent, black 5%);
 }
 
 .stage canvas.held { cursor: grabbing }
@@ -143,6 +144,22 @@ hgroup p { color: var(--faint) }
 .slider > * { grid-column: auto }
 .slider span { text-align: end; font-variant-numeric: tabular-nums; white-space: nowrap }
 
+/* The cutting table, whose heading shows under the theater. */
+
+.cutting-table { display: grid; gap: 0.6rem; padding: 0.9rem 1.5rem 2.5rem; border-top: 1px solid var(--line) }
+.cutting-table > * { min-width: 0 }
+.cutting-table :is(table, tr, th, td) { background: none; border-color: var(--line); white-space: normal }
+
+.patterns { display: grid; grid-template-columns: repeat(auto-fit, minmax(17rem, 1fr)); gap: 1rem; margin-block: 0.5rem }
+
+.pattern {
+  padding: 1rem;
+  border-radius: 0.6rem;
+  background: radial-gradient(var(--raised) 1px, transparent 1.5px) 0 0 / 1rem 1rem, var(--panel);
+}
+
+.pieces { display: flex; flex-wrap: wrap; gap: 0.35rem; margin: 0.5rem 0 0.9rem; color: var(--dye) }
+
 @media (width >= 60rem) {
   .studio { display: grid; grid-template-columns: minmax(0, 1fr) 25.5rem }
 
@@ -154,4 +171,30 @@ hgroup p { color: var(--faint) }
     overflow-y: auto;
     border-left: 1px solid var(--line);
   }
+}
+
+@media (width < 60rem) {
+  .theater { height: auto }
+  .stage { flex: none; height: min(72vw, 75dvh) }
+}
+
+/* On a phone, the stage stays in view while the workroom scrolls under it. */
+@media (width < 36rem) {
+  .theater { display: contents }
+  .workroom > header { position: static }
+
+  .stage {
+    position: sticky;
+    top: 0;
+    z-index: 5;
+    height: min(68vw, 45dvh);
+    background: radial-gradient(closest-side, #35243d, var(--night));
+  }
+
+  html { scroll-padding-top: min(68vw, 45dvh) }
+  .theater > header, .cutting-table { padding-inline: 1rem }
+  .caption h2 { font-size: 1.15rem }
+  .caption dl { display: block }
+  .caption dl div { display: flex; align-items: baseline; justify-content: space-between }
+  .legend { font-size: 0.7rem }
 }

@@ -2,6 +2,7 @@ import site
 import widgets/toasts
 import ./page/captions { Captions }
 import ./page/controls { Controls }
+import ./page/cutting_table { CuttingTable }
 import ./page/stage { SeatPicker, Stage }
 import ./page/workroom { Workroom }
 
@@ -22,6 +23,7 @@ view Page() {
       <Controls/>
     </div>
     <Workroom/>
+    <CuttingTable/>
     <toasts.ToastList/>
   </main>
 }

@@ -11,6 +11,8 @@ fn box_round(line: [Vec2<F64>]) -> (Vec2<F64>, Vec2<F64>) {
   (low, high - low)
 }
 
+pub fn width_mm(panel: Panel, count: PanelCount) -> F64 { box_round(cutting_line(panel, count)).1.x }
+
 // The picture's units are millimeters.
 pub view Piece(panel: Panel, count: PanelCount, ...svg) {
   live line = cutting_line(panel, count)

@@ -36,8 +36,8 @@ pub view Stage() {
     ></canvas>
     if results.has_outlines {
       <p class="note legend">
-        "Each skirt leaves its widest outline in the air."
-        if wardrobe.is_comparing { " The dashed one is the other’s." }
+        "The outline is a skirt’s widest flare."
+        if wardrobe.is_comparing { " Dashes show the other’s." }
       </p>
     }
   </div>

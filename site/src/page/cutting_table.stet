@@ -1,0 +1,105 @@
+// The flat pieces of each skirt, and a table that compares the two.
+import fields
+import extra/data_table
+import ../physics/record { Best }
+import ../rules/cut { Cut }
+import ../rules/pattern { Panel, Pattern, draft, grams }
+import ../rules/seams { seams_of }
+import ./piece { Piece, width_mm }
+import ./results
+import ./wardrobe { Lane }
+import ./wording { centimeters, length, measured }
+
+pub view CuttingTable() {
+  <section class="cutting-table">
+    <h2>"On the cutting table"</h2>
+    <p class="note">
+      "These are the pieces below the waistband, all to one scale, with no seam allowances."
+    </p>
+    <div class="patterns">
+      for lane in wardrobe.lanes key lane.name { <Pieces lane={lane}/> }
+    </div>
+    <Comparison/>
+  </section>
+}
+
+// The table is three meters wide, unless a piece needs more.
+live table_mm =
+  wardrobe.shown.map(outfit => max(widest_piece(draft(outfit.cut)), 3000.0)).max() else 3000.0
+
+fn widest_piece(pattern: Pattern) -> F64 {
+  pattern.tiers().map(panel => width_mm(panel, pattern.count)).max() else 0.0
+}
+
+view Pieces(lane: Lane) {
+  live outfit = wardrobe.outfits[Int(lane)]
+  live pattern = draft(@outfit.cut)
+
+  <div class="pattern dye-{@outfit.coloring.dye.name}">
+    <h3>{wardrobe.name_in(lane)}</h3>
+    for index, panel in @pattern.tiers() key index {
+      percent = 100.0 * width_mm(panel, @pattern.count) / @table_mm
+      <p class="note">{instruction(panel, @pattern)}</p>
+      <div class="pieces">
+        for _ in 0..@pattern.count {
+          <Piece panel={panel} count={@pattern.count} style.width="{percent}%"/>
+        }
+      </div>
+    }
+  </div>
+}
+
+fn instruction(panel: Panel, pattern: Pattern) -> Text {
+  (top, bottom) = (centimeters(panel.top), centimeters(panel.bottom(pattern.count)))
+  "Cut {pattern.count}: {centimeters(panel.depth)} long, {top} along the top, {bottom} along the bottom"
+}
+
+data Line { measure: Text, first: Text, second: Text }
+pub Line is fields.Fields
+
+// Each measure of a skirt, with its name.
+fn measures(cut: Cut, best: Best?) -> List<(Text, Text)> {
+  pattern = draft(cut)
+  [
+    ("Cloth", "{pattern.square_meters().to_fixed(1)} m² of {cut.fabric.name}"),
+    ("Weight, with its trim", "{grams(cut).round().to_int_clamped().with_commas()} g"),
+    ("Hem to finish", length(pattern.hem_mm())),
+    ("Seams, with the waistband’s", "{seams_of(pattern).size}"),
+    ("Widest flare", best.map(it => measured(it.width)) else "–"),
+    (
+      "Hem rose by",
+      best.map(it => measured(it.lift * F64(cut.tiers.length_cm()) / 100.0)) else "–",
+    ),
+    ("Wound on after a stop", best.map(it => "{it.wind.to_degrees().to_fixed(0)}°") else "–"),
+  ]
+}
+
+view Comparison() {
+  live sides = List.filled_by(
+    wardrobe.shown.size,
+    place => measures(wardrobe.shown[place].cut, results.reports.get(place)?.best),
+  )
+  live lines = List.filled_by(@sides[0].size, line => Line {
+    measure: @sides[0][line].0,
+    first: @sides[0][line].1,
+    second: @sides[@sides.size - 1][line].1,
+  })
+
+  live columns = [
+    data_table.column("measure", "Measure", sortable: false),
+    data_table.column("first", wardrobe.name_in(wardrobe.lanes[0]), sortable: false),
+    data_table.column(
+      "second",
+      wardrobe.name_in(:right),
+      sortable: false,
+      hidden: not wardrobe.is_comparing,
+    ),
+  ]
+  live table = data_table.table(@lines, line => line.measure, @columns, is_paged: false)
+
+  <data_table.Table table={@table} label="The skirts compared" cards={false}/>
+  <p class="note">
+    "A width is measured through the middle of the folds. The motion is a simulation, so trust it "
+    "to compare two cuts more than to predict a real one."
+  </p>
+}

@@ -1,0 +1,71 @@
+import test_tabs { BrowserTab, css, wait }
+import ./visit { number_in, open_still, text_of }
+
+with test_tabs
+
+fn line(tab: BrowserTab, measure: Str) -> List<Text> {
+  cells = tab.texts(css("tbody :is(th, td)"))
+  at = cells.find(measure) else panic("the table has no such line")
+  cells[at + 1..at + 3]
+}
+
+test "every piece is laid out, at its own size" {
+  tab = open_still()
+  tab.click("Prairie")
+  expect tab.count(css(".pattern.dye-cornflower .piece")) == 12
+  expect tab.texts(css(".pattern.dye-cornflower p")) == [
+    "Cut 4: 22 cm long, 34 cm along the top, 34 cm along the bottom",
+    "Cut 4: 24 cm long, 59 cm along the top, 59 cm along the bottom",
+    "Cut 4: 26 cm long, 103 cm along the top, 103 cm along the bottom",
+  ]
+  expect text_of(tab, ".pattern.dye-jade p")
+    == "Cut 8: 72 cm long, 8 cm along the top, 122 cm along the bottom"
+
+  // Ballroom's pieces are quarter circles of radius 773 mm, so they're 1094 mm from corner to
+  // corner.
+  strip = tab.bounding_box(css(".dye-cornflower .pieces:last-child .piece:first-child"))
+  quarter = tab.bounding_box(css(".dye-jade .pieces .piece:first-child"))
+  expect (strip.width / strip.height).is_near(1029.0 / 260.0, 0.02)
+  expect (strip.width / quarter.width).is_near(1029.0 / 1094.0, 0.005)
+}
+
+test "the table adds up each skirt's cloth, weight, hem and seams" {
+  tab = open_still()
+  tab.click("Dirndl")
+  tab.click("Denim 420 g/m²")
+  tab.click("Coins")
+  tab.click("6 panels")
+
+  // The dirndl is 1.68 m by 0.64 m. Ballroom is 0.72 m long, and widens from 0.67 m to 9.72 m.
+  expect line(tab, "Cloth") == ["1.1 m² of denim", "3.7 m² of satin"]
+  expect line(tab, "Weight, with its trim") == ["603 g", "483 g"]
+  expect line(tab, "Hem to finish") == ["168 cm", "9.7 m"]
+  expect line(tab, "Seams, with the waistband’s") == ["18", "24"]
+}
+
+test "the table reports a twirl" {
+  set_time_limit(120s)
+  tab = open_still()
+  expect line(tab, "Widest flare") == ["–", "–"]
+  tab.click("Tango")
+  tab.click("Flick")
+  wait(2s)
+  expect line(tab, "Wound on after a stop") == ["0°", "0°"]
+  expect line(tab, "Widest flare") == tab.texts(css(".widest"))
+
+  // Tango opens only to a steep cone, while Ballroom's 72 cm fly nearly level.
+  rise = line(tab, "Hem rose by").map(number_in)
+  expect rise[0] < 15 and 50 < rise[1] < 80
+  tab.click("Stop dead")
+  wait(1s)
+  expect line(tab, "Wound on after a stop").all(text => 60 < number_in(text.replace("°", "")) < 360)
+}
+
+test "a skirt that's shown alone has the table to itself" {
+  tab = open_still()
+  tab.click("Right skirt")
+  tab.click("Show both")
+  expect text_of(tab, "thead th") == "Measure | Ballroom"
+    and text_of(tab, ".pattern h3") == "Ballroom"
+  expect tab.is_visible("9.7 m")
+}
