@@ -3,6 +3,7 @@ import widgets/toasts
 import ./page/captions { Captions }
 import ./page/controls { Controls }
 import ./page/cutting_table { CuttingTable }
+import ./page/sharing { ShareButton }
 import ./page/stage { SeatPicker, Stage }
 import ./page/workroom { Workroom }
 
@@ -16,7 +17,7 @@ view Page() {
           <h1>"The Twirling Skirt"</h1>
           <p>"Swipe across the stage to spin it. Press on it to stop it dead."</p>
         </hgroup>
-        <SeatPicker/>
+        <div class="row"><SeatPicker/><ShareButton/></div>
       </header>
       <Stage/>
       <Captions/>

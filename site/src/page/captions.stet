@@ -7,11 +7,11 @@ import ./wardrobe { Lane }
 import ./wording { centimeters, measured }
 
 table describe(manner: Manner) -> Str {
-  :hanging => "hangs"
-  :swaying => "sways"
+  :hanging  => "hangs"
+  :swaying  => "sways"
   :rippling => "ripples"
   :floating => "floats"
-  :belling => "bells out"
+  :belling  => "bells out"
   :wrapping => "wraps"
 }
 
@@ -29,6 +29,7 @@ view Caption(lane: Lane, report: Report) {
   live widest = report.best?.width
 
   percent_a_meter = 100_000.0 / F64(@limit_mm)
+
   <div class="caption dye-{@outfit.coloring.dye.name}">
     <h2>"{wardrobe.name_in(lane)} " <em>{describe(report.manner)}</em></h2>
     <div class="gauge">

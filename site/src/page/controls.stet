@@ -25,6 +25,8 @@ pub view Controls() {
       />
       <span class="rpm">"{spin.rpm} rpm"</span>
     </div>
-    <button disabled={not results.has_outlines} on.click={results.clear()}><Icon name={icons.eraser}/>"Clear outlines"</button>
+    <button disabled={not results.has_outlines} on.click={results.clear()}>
+      <Icon name={icons.eraser}/>"Clear outlines"
+    </button>
   </div>
 }

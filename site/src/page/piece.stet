@@ -11,7 +11,9 @@ fn box_round(line: [Vec2<F64>]) -> (Vec2<F64>, Vec2<F64>) {
   (low, high - low)
 }
 
-pub fn width_mm(panel: Panel, count: PanelCount) -> F64 { box_round(cutting_line(panel, count)).1.x }
+pub fn width_mm(panel: Panel, count: PanelCount) -> F64 {
+  box_round(cutting_line(panel, count)).1.x
+}
 
 // The picture's units are millimeters.
 pub view Piece(panel: Panel, count: PanelCount, ...svg) {

@@ -75,7 +75,9 @@ fn perform(canvas: HTMLCanvasElement) {
     pace.count_frame(seconds, F64(motion.size) * tick)
     before = framing
     framing = before.eased_toward(framing_for(canvas), seconds)
-    if is_moving or framing != before { easel.paint(framing, troupe, spin.stand.angle, pace.next_sharpness()) }
+    if is_moving or framing != before {
+      easel.paint(framing, troupe, spin.stand.angle, pace.next_sharpness())
+    }
   }
 }
 

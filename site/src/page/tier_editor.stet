@@ -27,14 +27,22 @@ view TierCard(index: Size, tier: Tier) {
     if @cut.tiers.list.size > 1 {
       <header>
         <h3>"Tier {@number}"</h3>
-        <button class="ghost icon small" aria-label="Remove tier {@number}" on.click={wardrobe.remove_tier(index)}>
+        <button
+          class="ghost icon small"
+          aria-label="Remove tier {@number}"
+          on.click={wardrobe.remove_tier(index)}
+        >
           <Icon name={icons.x}/>
         </button>
       </header>
     }
     <div class="choices shapes">
       for shape in Shape.all {
-        <button aria-label="{shape.label} for tier {@number}" aria-pressed={shape == tier.shape} on.click={wardrobe.set_tier(index, Tier { ..tier, shape })}>
+        <button
+          aria-label="{shape.label} for tier {@number}"
+          aria-pressed={shape == tier.shape}
+          on.click={wardrobe.set_tier(index, Tier { ..tier, shape })}
+        >
           <Piece panel={Panel { shape, top: 170, depth: 400 }} count={6}/>
           {shape.label}
         </button>
@@ -42,12 +50,27 @@ view TierCard(index: Size, tier: Tier) {
     </div>
     <label class="slider">
       "Length"
-      <input type="range" aria-label="Length of tier {@number}" min={min_depth_cm} max={@cut.tiers.room_for(index)} value={tier.depth_cm} on.input={wardrobe.set_tier(index, Tier { ..tier, depth_cm: value })}/>
+      <input
+        type="range"
+        aria-label="Length of tier {@number}"
+        min={min_depth_cm}
+        max={@cut.tiers.room_for(index)}
+        value={tier.depth_cm}
+        on.input={wardrobe.set_tier(index, Tier { ..tier, depth_cm: value })}
+      />
       <span>"{tier.depth_cm} cm"</span>
     </label>
     <label class="slider">
       "Gather"
-      <input type="range" aria-label="Gather of tier {@number}" min="40" max="250" step="5" value={tier.fullness} on.input={wardrobe.set_tier(index, Tier { ..tier, fullness: value })}/>
+      <input
+        type="range"
+        aria-label="Gather of tier {@number}"
+        min="40"
+        max="250"
+        step="5"
+        value={tier.fullness}
+        on.input={wardrobe.set_tier(index, Tier { ..tier, fullness: value })}
+      />
       <span>"× {(F64(tier.fullness) / 100.0).to_fixed(2)}"</span>
     </label>
     <p class="note seam">{wording.seam_above(@cut, index)}</p>

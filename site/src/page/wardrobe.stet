@@ -1,22 +1,28 @@
 // The two outfits, and which of them is being worked on.
+import router
 import widgets/toasts
 import ../rules/cut { Fabric, PanelCount, Trim }
+import ../rules/link
 import ../rules/outfit { Dye, Outfit, Print }
 import ../rules/presets { Preset, preset_with }
 import ../rules/tiers { Tier }
 
-pub table Lane | label: Str {
-  left         | "Left"
-  right        | "Right"
+pub table Lane | label: Str | usual: Preset {
+  left         | "Left"     | :swing
+  right        | "Right"    | :ballroom
 }
 
-pub var outfits: List<Outfit> = [Preset.swing.outfit(), Preset.ballroom.outfit()]
+pub var outfits: List<Outfit> = Lane.all.map(first_outfit)
 pub var selected = Lane.left
 pub var is_comparing = true
 
 pub live lanes: List<Lane> = Lane.all.filter(lane => @is_comparing or lane == @selected)
 pub live shown: List<Outfit> = @lanes.map(lane => @outfits[Int(lane)])
 pub live outfit = @outfits[Int(@selected)]
+
+fn first_outfit(lane: Lane) -> Outfit {
+  link.parse(router.query(lane.name) else "") else lane.usual.outfit()
+}
 
 pub fn name_in(lane: Lane) -> Text { preset_with(@outfits[Int(lane)].cut)?.label else "Your cut" }
 

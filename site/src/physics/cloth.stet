@@ -65,7 +65,8 @@ fn Cloth.ease_into(edit self, stand: Turntable) {
   if not stand.is_still() { @guessed_until = @ticks + (1.0 / tick).to_int_clamped() }
 }
 
-// For a second after it's sewn in mid-spin, a skirt's shape owes more to `drape` than to its motion.
+// For a second after it's sewn in mid-spin, a skirt's shape owes more to `drape` than to its
+// motion.
 pub fn Cloth.is_still_a_guess(self) -> Bool { @ticks < @guessed_until }
 
 // Follows a stand that has just moved on by one tick.

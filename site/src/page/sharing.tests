@@ -1,0 +1,33 @@
+import test_tabs { wait }
+import ./visit { hue_at, open_still, text_of }
+
+with test_tabs
+
+test "a link has both skirts, even if it's copied straight after a change" {
+  tab = open_still()
+  tab.click("Tango")
+  tab.click("Right skirt")
+  tab.type("Length of tier 1", "40")
+  tab.click("Copy link")
+  query = (tab.copied() else "").cut('?').1 else panic("the link has no query")
+  tab.close()
+
+  friend = open_still("/?{query}")
+  expect text_of(friend, ".pattern h3") == "Tango | Your cut"
+  expect text_of(friend, ".limit") == "59 cm | 101 cm"  // Tango has a 184 cm hem.
+  expect hue_at(friend, 0.25) == "blue"
+}
+
+test "a reload keeps the skirts" {
+  tab = open_still()
+  tab.click("Kathak")
+  wait(400ms)
+  tab.reload()
+  expect text_of(tab, ".pattern h3") == "Kathak | Ballroom"
+}
+
+test "a damaged link says so, and keeps the skirt that can be read" {
+  tab = open_still("/?left=6-satin-plain-jade-solid-gore.70.100&right=8-sat")
+  expect text_of(tab, ".pattern h3") == "Tango | Ballroom"
+  expect tab.is_visible("The link’s right skirt couldn’t be read, so here is Ballroom.")
+}
