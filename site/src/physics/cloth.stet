@@ -30,6 +30,7 @@ pub type Cloth {
   targets: List<Point>,    // Where each knot is heading, during a tick.
   ticks: Int = 0,
   guessed_until: Int = 0,
+  last_turned: Int = 0,  // The latest tick in which the stand was moving.
 }
 
 // Sews a cut, and puts it on a stand that may already be spinning.
@@ -71,9 +72,11 @@ pub fn Cloth.is_still_a_guess(self) -> Bool { @ticks < @guessed_until }
 
 // Follows a stand that has just moved on by one tick.
 pub fn Cloth.advance(edit self, stand: Turntable) {
+  if not stand.is_still() { @last_turned = @ticks }
   if @ticks % ticks_per_drag == 0 {
     air.drag(edit @velocities, @pose, @rows, tick * F64(ticks_per_drag))
     @rub(stand.speed)
+    @settle()
   }
 
   turn = turn_by(stand.angle)
@@ -109,7 +112,7 @@ fn Cloth.land(edit self, turn: Turn) {
 // Friction evens out the speeds of neighboring knots. It also resists any twisting of the skirt,
 // and most of all where the cloth is wound on the form.
 fn Cloth.rub(edit self, spin: F64) {
-  for hinge in @hinges { Hinge { ..hinge, stiffness: 0.12 }.enforce(edit @velocities) }
+  for hinge in @hinges { Hinge { ..hinge, stiffness: 0.04 }.enforce(edit @velocities) }
   for knot, point in @pose.points {
     forward = forward_at(point)
     squared = forward.length_squared() + 1e-9
@@ -118,4 +121,12 @@ fn Cloth.rub(edit self, spin: F64) {
     grip = if is_touching { 0.05 } else { 0.007 + min(0.0016 * slip.abs(), 0.03) }
     @velocities[knot] += forward * (slip * grip)
   }
+}
+
+// Tightly packed folds would jostle for ever, so once a skirt has had time to unwind, they stick.
+fn Cloth.settle(edit self) {
+  still_seconds = F64(@ticks - @last_turned) * tick
+  if still_seconds < 2.5 { return }
+  kept = 1.0 - min(0.04 * (still_seconds - 2.5), 0.12)
+  for edit velocity in @velocities { velocity *= kept }
 }

@@ -1,8 +1,10 @@
 import math
-import ../rules/cut { Fabric }
+import random
+import ../rules/cut { Fabric, Trim, panel_counts }
+import ../rules/tiers { Shape }
 import ../rules/pattern { draft }
 import ../rules/reach { widest_mm }
-import ../rules/samples { cut_of, tier }
+import ../rules/samples { AnyCut, cut_of, tier }
 import ./measure
 import ./turntable { Drive, Turntable }
 
@@ -106,6 +108,10 @@ fn expect_to_survive(cut: Cut) {
       expect rig.reading().speed < 40.0
     }
   }
+
+  // The page stops moving the cloth eight seconds after the stand, so it has to be hanging by then.
+  rig.run(:brake, 6.5)
+  expect rig.reading().speed < 0.15 and rig.reading().twist.abs() < 0.3 and rig.reading().lift < 0.6
 }
 
 test "the most extreme cuts survive rough handling, within their patterns' limits" {
@@ -121,4 +127,51 @@ test "the most extreme cuts survive rough handling, within their patterns' limit
       cut_of([tier(:double_circle, 87), tier(:rectangle, 8, 40)], trim: :horsehair),
     )
   )
+}
+
+test "cuts that are chosen at random survive it too" {
+  set_time_limit(120s)
+  var dice = random.new(each(0..24))
+  tiers = List.filled_by(
+    1 + dice.below(4),
+    _ => tier(Shape.all[dice.below(6)], 8 + dice.below(45), 40 + dice.below(211)),
+  )
+  sample = AnyCut {
+    first: tiers[0],
+    more: tiers[1..],
+    panels: panel_counts[dice.below(5)],
+    fabric: Fabric.all[dice.below(6)],
+    trim: Trim.all[dice.below(5)],
+  }
+
+  expect_to_survive(sample.cut())
+}
+
+// How many columns the hem's waves move along the cloth in a fifth of a second.
+fn Rig.wave_step(edit self, speed: F64) -> Int {
+  last = @cloth.pose.hem_row()
+  before = @cloth.pose.row(last).map(point => point.y)
+  @run(:motor(speed), 0.2)
+  List.filled_by(13, step => step - 6).max_by(shift => {
+    math.dot(before, List.filled_by(columns, column => @cloth.pose.at(last, column + shift).y))
+  }) else panic("there are shifts to try")
+}
+
+test "the waves in a full skirt travel backward along its cloth" {
+  way = each(1, -1)
+  var rig =
+    spinning(cut_of([tier(each(:circle, :double_circle), 70)], fabric: :satin), 8.0 * F64(way))
+  for _ in 0..10 { expect rig.wave_step(8.0 * F64(way)) * way < 0 }
+}
+
+fn crests_with(trim: Trim) -> Int {
+  pose = spinning(cut_of([tier(:double_circle, 60)], trim: trim)).cloth.pose
+  heights = List.filled_by(columns + 2, column => pose.at(pose.hem_row(), column).y)
+  List
+    .filled_by(columns, at => heights[at] < heights[at + 1] and heights[at + 2] < heights[at + 1])
+    .count(is_crest => is_crest)
+}
+
+test "horsehair holds the hem in fewer waves" {
+  expect crests_with(:horsehair) < crests_with(:plain)
 }
