@@ -12,9 +12,9 @@ pub type Half = far | near
 
 pub data Ghost { outline: Outline, dye: Dye, strength: F64 }
 
-// A rival is the other skirt's outline, which is drawn as just a dashed hem.
+// A rival is the other skirt's outline, which is drawn as just a dashed rim.
 pub fn Ghost.draw(self, pen: Pen, camera: Camera, half: Half, is_rival: Bool = false) {
-  start = @outline.hem.first() else return
+  start = @outline.rim.first() else return
   pale = color_of(@dye.main).mix(color_of(0xffffff), 0.45)
   pen.save()
   pen.stroke_style = "rgb({pale.x} {pale.y} {pale.z})"
@@ -28,7 +28,7 @@ pub fn Ghost.draw(self, pen: Pen, camera: Camera, half: Half, is_rival: Bool = f
 
   pen.global_alpha = @strength * if is_rival { 0.6 } else { 1.0 }
   pen.line_width = if is_rival { 1.2 } else { 1.8 }
-  stroke_half(pen, camera, @outline.hem + [start], half)
+  stroke_half(pen, camera, @outline.rim + [start], half)
   pen.restore()
 }
 

@@ -19,7 +19,7 @@ pub fn read(cloth: Cloth) -> Reading {
   last = pose.hem_row()
   hem = pose.row(last)
   Reading {
-    width: width_of(pose),
+    width: 2.0 * mean_radius(widest_row(pose)),
     lift: 1.0 + mean(hem, point => point.y) / cloth.rows[last].drop,
     twist: twist_of(pose),
     waviness: length_round(hem) / (tau * mean_radius(hem)) - 1.0,
@@ -31,10 +31,10 @@ fn mean(row: [Point], of: fn(Point) -> F64) -> F64 { math.sum_of(row, of) / F64(
 
 fn mean_radius(row: [Point]) -> F64 { mean(row, point => point.xz().length()) }
 
-fn width_of(pose: Pose) -> F64 {
-  var radius = 0.0
-  for row in 0..=pose.hem_row() { radius = max(radius, mean_radius(pose.row(row))) }
-  2.0 * radius
+// That's the hem, unless a band holds the hem in.
+pub fn widest_row(pose: Pose) -> [Point] {
+  radii = List.filled_by(pose.hem_row() + 1, row => mean_radius(pose.row(row)))
+  pose.row(radii.find_max_by(radius => radius) else panic("a skirt has rows"))
 }
 
 fn length_round(row: [Point]) -> F64 {

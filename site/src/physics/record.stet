@@ -20,8 +20,8 @@ fn manner_of(reading: Reading, limit: F64) -> Manner {
   if reading.lift > 0.12 and reading.speed > 1.0 { :rippling } else { :swaying }
 }
 
-// A pose, as its hem and a few lines from there to the waist.
-pub data Outline { hem: List<Point> = [], ribs: List<List<Point>> = [] }
+// A pose, as its widest row and a few lines from the waist to the hem.
+pub data Outline { rim: List<Point> = [], ribs: List<List<Point>> = [] }
 
 const rib_count = 24
 
@@ -30,7 +30,7 @@ fn outline_of(pose: Pose) -> Outline {
     List.filled_by(pose.hem_row(), step => pose.at(waist_row + step, rib * columns / rib_count))
   })
 
-  Outline { hem: pose.row(pose.hem_row()), ribs }
+  Outline { rim: measure.widest_row(pose), ribs }
 }
 
 // `wind` is the furthest that the hem has twisted while the stand was still.

@@ -25,7 +25,7 @@ test "at the same speed, the cut decides how a skirt flies" {
 test "a skirt wraps and then hangs after a stop, and its widest outline stays" {
   var rig = rig_for(Preset.swing.outfit().cut), record = Record()
   record.watch(edit rig, :brake, 10)
-  expect record.report.best is none and record.outline.hem.is_empty()
+  expect record.report.best is none and record.outline.rim.is_empty()
 
   var widths = record.watch(edit rig, :motor(-8.0), 30)
   expect record.report.best?.wind == 0.0
@@ -36,7 +36,7 @@ test "a skirt wraps and then hangs after a stop, and its widest outline stays" {
 
   best = record.report.best else panic("it has been spun")
   expect widths.max() == best.width and best.wind > 1.5
-  outline_width = 2.0 * record.outline.hem.sum(point => point.xz().length()) / 96.0
+  outline_width = 2.0 * record.outline.rim.sum(point => point.xz().length()) / 96.0
   expect outline_width.is_near(best.width, 1e-9)
 }
 
@@ -47,4 +47,12 @@ test "a skirt that's sewn in mid-spin sets no record until it has found its own 
   expect record.report.best is none
   record.watch(edit rig, :motor(8.0), 2)
   expect record.report.best is not none
+}
+
+test "a bubble skirt's outline goes round its bulge, and not its narrow hem" {
+  var rig = rig_for(Preset.bubble.outfit().cut), record = Record()
+  record.watch(edit rig, :motor(12.0), 30)
+
+  // The band is 171 cm round, so it's at most 55 cm across.
+  expect 2.0 * record.outline.rim.sum(point => point.xz().length()) / 96.0 > 0.7
 }
