@@ -18,6 +18,9 @@ pub fn draw_spotlight(pen: Pen, camera: Camera) {
   pen.save()
   pen.translate(0, camera.project(vec3(0.0, floor_height - 0.04, 0.0)).y)
   pen.scale(1, camera.tilt.y)
+
+  // From above, the pool of light fills the whole picture, so it's dimmed.
+  pen.global_alpha = camera.tilt.x.powi(3)
   pen.fill_style = glow
   pen.fill_rect(-radius, -radius, 2.0 * radius, 2.0 * radius)
   pen.restore()

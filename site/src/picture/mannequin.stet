@@ -7,7 +7,7 @@ import ./texture { Color, Texture, color_of }
 
 pub const finish = Finish { gloss: 0.12, bloom: 0.15 }
 
-const linen = color_of(0xecdcc3)
+const linen = color_of(0xffeed6)
 const marking_tape = color_of(0xb59a7e)
 const wood = color_of(0xb9804e)
 
