@@ -89,7 +89,7 @@ pub fn stitch(first_length: F64, second_length: F64, index: Int, gaps: Int) -> S
   Stitch { on_first, on_second, on_seam: min(first_length, second_length) * share }
 }
 
-// Between any two stitches lies an equal share of each edge, to a millionth of a millimeter.
+// Between any two stitches lies an equal share of each edge, to a millionth of a meter.
 pub proof fn gathers_evenly(first: F64, second: F64, index: Int, gaps: Int) {
   require 0.0 <= first <= 1e6 and 0.0 <= second <= 1e6
   require 0 <= index < gaps and gaps <= 100
