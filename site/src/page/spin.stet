@@ -1,14 +1,14 @@
 // The stand, and what the dancer does to it. Both forms turn together, so it's a fair comparison.
 import math { tau }
+import extra/gestures { Flick, Motion }
 import ../physics/turntable { Drive, Turntable, tick }
-import ./swipe { Swipe }
 
 const flick_speed = 10.0
 const radians_per_pixel = 0.014
 const slow_motion = 0.25
 
 // `if_canceled` carries on the spin that the hand interrupted.
-type Grip { pointer: Int, swipe: Swipe, if_canceled: Drive }
+type Grip { pointer: Int, x: F64, swipe: Flick, if_canceled: Drive }
 
 pub var stand = Turntable {}
 pub var motor_rpm = 70
@@ -64,21 +64,25 @@ pub fn grab(event: PointerEvent) {
 
   // The stand slips a little in the hand, or it would be jerked backward.
   drive(:hand(@stand.angle + @stand.speed / 14.0))
-  @grip = Grip { pointer: event.id, swipe: Swipe(event.client_x, event.time_stamp), if_canceled }
+  @grip = Grip { pointer: event.id, x: event.x, swipe: Flick(), if_canceled }
 }
 
 pub fn drag(event: PointerEvent) {
   :hand(angle) = @stand.drive else return
   if edit @grip is some(held) and held.pointer == event.id {
-    moved = held.swipe.move_to(event.client_x, event.time_stamp)
+    moved = event.x - held.x
+    held.x = event.x
+    held.swipe.add(Motion { x: event.x, y: event.y, dx: moved, pointer_count: 1 }, event.time_stamp)
     @stand.drive = :hand(angle + moved * radians_per_pixel)
   }
 }
 
 pub fn let_go(event: PointerEvent) {
   if @grip is some(held) and held.pointer == event.id {
-    speed = held.swipe.speed_at(event.time_stamp) * radians_per_pixel
-    drive(if speed == 0.0 { :brake } else { :flick(speed) })
+    match held.swipe.speed(event.time_stamp) {
+      some((pixels_a_ms, _)) => drive(:flick(1000.0 * pixels_a_ms * radians_per_pixel))
+      none => drive(:brake)
+    }
   }
 }
 

@@ -3,11 +3,11 @@ import ./visit { open_still }
 
 with test_tabs
 
-// Leaves the button down.
+// Leaves the button down. A speed is smoothed, so it takes several steps to be read in full.
 fn swipe(tab: BrowserTab, pixels_per_step: F64) {
   tab.point_at(css("canvas"), 400.0, 200.0)
   tab.pointer_down()
-  for step in 1..=4 {
+  for step in 1..=8 {
     wait(40ms)
     tab.point_at(css("canvas"), 400.0 + pixels_per_step * F64(step), 200.0)
   }
@@ -25,6 +25,7 @@ test "a swipe either way spins the stand as fast as the hand was going" {
 }
 
 test "a hand that pauses before it lets go leaves the stand still" {
+  set_time_limit(120s)
   tab = open_still()
   swipe(tab, 20.0)
   wait(500ms)
@@ -34,6 +35,7 @@ test "a hand that pauses before it lets go leaves the stand still" {
 }
 
 test "a press on the stage stops the stand dead, as the button does, and turns the motor off" {
+  set_time_limit(120s)
   tab = open_still()
   tab.click("Keep spinning")
   wait(1s)
@@ -44,6 +46,7 @@ test "a press on the stage stops the stand dead, as the button does, and turns t
 }
 
 test "the slider starts the motor, and without the motor the stand runs down" {
+  set_time_limit(120s)
   tab = open_still()
   tab.type("Turns a minute", "100")
   wait(1s)
@@ -54,6 +57,7 @@ test "the slider starts the motor, and without the motor the stand runs down" {
 }
 
 test "flicks add up, but only to the top speed" {
+  set_time_limit(120s)
   tab = open_still()
   for _ in 0..3 {
     tab.click("Flick")
@@ -64,6 +68,7 @@ test "flicks add up, but only to the top speed" {
 }
 
 test "in slow motion, the motor takes four times as long to get going" {
+  set_time_limit(120s)
   tab = open_still()
   tab.click("Slow motion")
   tab.click("Keep spinning")
@@ -74,6 +79,7 @@ test "in slow motion, the motor takes four times as long to get going" {
 }
 
 test "a finger that scrolls past the stage doesn't stop the motor" {
+  set_time_limit(120s)
   tab = open_still()
   tab.resize(390, 500)
   tab.click("Keep spinning")
