@@ -57,28 +57,43 @@ fn instruction(panel: Panel, pattern: Pattern) -> Text {
 data Line { measure: Text, first: Text, second: Text }
 pub Line is fields.Fields
 
-// Each measure of a skirt, with its name.
-fn measures(cut: Cut, best: Best?) -> List<(Text, Text)> {
+// Each measure comes with its name.
+fn measures_of_cut(cut: Cut) -> List<(Text, Text)> {
   pattern = draft(cut)
   [
     ("Cloth", "{pattern.square_meters().to_fixed(1)} m² of {cut.fabric.name}"),
     ("Weight, with its trim", "{grams(cut).round().to_int_clamped().with_commas()} g"),
     ("Hem to finish", length(pattern.hem_mm())),
     ("Seams, with the waistband’s", "{seams_of(pattern).size}"),
+  ]
+}
+
+fn measures_of_twirl(cut: Cut, best: Best?) -> List<(Text, Text)> {
+  skirt_length = F64(cut.tiers.length_cm()) / 100.0
+  [
     ("Widest flare", best.map(it => measured(it.width)) else "–"),
-    (
-      "Hem rose by",
-      best.map(it => measured(it.lift * F64(cut.tiers.length_cm()) / 100.0)) else "–",
-    ),
+    ("Hem rose by", best.map(it => measured(it.lift * skirt_length)) else "–"),
     ("Wound on after a stop", best.map(it => "{it.wind.to_degrees().to_fixed(0)}°") else "–"),
   ]
 }
 
+// The table catches up a few times a second, since redrawing it for each frame slows the twirl.
+var bests: List<Best?> = []
+
+task follow_results {
+  loop {
+    await until @bests != results.bests
+    @bests = results.bests
+    await sleep(300ms)
+  }
+}
+
 view Comparison() {
-  live sides = List.filled_by(
-    wardrobe.shown.size,
-    place => measures(wardrobe.shown[place].cut, results.reports.get(place)?.best),
-  )
+  live of_cuts = wardrobe.shown.map(outfit => measures_of_cut(outfit.cut))
+  live sides = List.filled_by(@of_cuts.size, place => {
+    @of_cuts[place] + measures_of_twirl(wardrobe.shown[place].cut, @bests.get(place) else none)
+  })
+
   live lines = List.filled_by(@sides[0].size, line => Line {
     measure: @sides[0][line].0,
     first: @sides[0][line].1,

@@ -51,13 +51,13 @@ test "the table reports a twirl" {
   tab.click("Flick")
   wait(2s)
   expect line(tab, "Wound on after a stop") == ["0°", "0°"]
-  expect line(tab, "Widest flare") == tab.texts(css(".widest"))
 
   // Tango opens only to a steep cone, while Ballroom's 72 cm fly nearly level.
   rise = line(tab, "Hem rose by").map(number_in)
   expect rise[0] < 15 and 50 < rise[1] < 80
   tab.click("Stop dead")
   wait(1s)
+  expect line(tab, "Widest flare") == tab.texts(css(".widest"))
   expect line(tab, "Wound on after a stop").all(text => 60 < number_in(text.replace("°", "")) < 360)
 }
 

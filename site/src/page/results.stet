@@ -7,6 +7,7 @@ pub var reports: List<Report> = []
 // The stage clears the outlines whenever this changes.
 pub var clearings = 0
 
+pub live bests = @reports.map(report => report.best)
 pub live has_outlines = @reports.any(report => report.best is not none)
 
 pub fn publish(take latest: List<Report>) { @reports = latest }
