@@ -38,10 +38,6 @@ pub fn seams_of(pattern: Pattern) -> List<Seam> {
 
   var seams = List<Seam>()
   for ring in 0..pattern.rings.size {
-    invariant every edge: Edge {
-      seams.count(seam => joins(seam, edge)) == seams_so_far(pattern, edge, ring, 0)
-    }
-
     for place in 0..pattern.count {
       invariant every edge: Edge {
         seams.count(seam => joins(seam, edge)) == seams_so_far(pattern, edge, ring, place)
