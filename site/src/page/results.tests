@@ -71,3 +71,23 @@ test "a new color keeps the outlines, but a new cut clears both" {
   // A half circle's hem is 67 + 62 pi = 262 cm round.
   expect figures(tab, ".limit") == [83, 165]
 }
+
+test "a narrow skirt is ringed by its wider rival's outline, in the rival's color" {
+  set_time_limit(120s)
+  tab = open_still()
+  for label in ["Tango", "Overhead", "Keep spinning"] { tab.click(label) }
+  wait(3s)
+
+  // This looks above the left form, well beyond Tango's hem. It takes two columns to be sure of a
+  // dash.
+  stage = tab.bounding_box(css("canvas"))
+  var greens = 0
+  for y in 0..(0.2 * stage.height).to_int_clamped() {
+    for x in [0.0, 4.0] {
+      color = tab.color_at(css("canvas"), 0.25 * stage.width + x, F64(y))
+      if color.a > 5 and color.g > color.r { greens += 1 }
+    }
+  }
+
+  expect greens > 0
+}
