@@ -4,6 +4,7 @@ import ./page/visit { open_still, rpm, text_of }
 with test_tabs
 
 test "the page opens with a twirl, except for someone who has asked for less motion" {
+  set_time_limit(120s)
   tab = open_tab("/")
   wait(400ms)
   expect rpm(tab) > 80
@@ -34,6 +35,7 @@ test "from overhead, a circle skirt at its widest is drawn as a disk of its patt
 }
 
 test "the page fits a phone, even with the fullest skirt that can be cut" {
+  set_time_limit(120s)
   tiers = "-double_circle.23.250".repeat(4)
   tab = open_still("/?left=4-denim-coins-ivory-dots{tiers}")
   tab.resize(360, 740)

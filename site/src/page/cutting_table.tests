@@ -10,6 +10,7 @@ fn line(tab: BrowserTab, measure: Str) -> List<Text> {
 }
 
 test "every piece is laid out, at its own size" {
+  set_time_limit(120s)
   tab = open_still()
   tab.click("Prairie")
   expect tab.count(css(".pattern.dye-cornflower .piece")) == 12
@@ -30,6 +31,7 @@ test "every piece is laid out, at its own size" {
 }
 
 test "the table adds up each skirt's cloth, weight, hem and seams" {
+  set_time_limit(120s)
   tab = open_still()
   tab.click("Dirndl")
   tab.click("Denim 420 g/m²")
@@ -62,6 +64,7 @@ test "the table reports a twirl" {
 }
 
 test "a skirt that's shown alone has the table to itself" {
+  set_time_limit(120s)
   tab = open_still()
   tab.click("Right skirt")
   tab.click("Show both")

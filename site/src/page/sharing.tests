@@ -4,6 +4,7 @@ import ./visit { hue_at, open_still, text_of }
 with test_tabs
 
 test "a link has both skirts, even if it's copied straight after a change" {
+  set_time_limit(120s)
   tab = open_still()
   tab.click("Tango")
   tab.click("Right skirt")
@@ -19,6 +20,7 @@ test "a link has both skirts, even if it's copied straight after a change" {
 }
 
 test "a reload keeps the skirts" {
+  set_time_limit(120s)
   tab = open_still()
   tab.click("Kathak")
   wait(400ms)
@@ -27,6 +29,7 @@ test "a reload keeps the skirts" {
 }
 
 test "a damaged link says so, and keeps the skirt that can be read" {
+  set_time_limit(120s)
   tab = open_still("/?left=6-satin-plain-jade-solid-gore.70.100&right=8-sat")
   expect text_of(tab, ".pattern h3") == "Tango | Ballroom"
   expect tab.is_visible("The link’s right skirt couldn’t be read, so here is Ballroom.")

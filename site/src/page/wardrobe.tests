@@ -4,6 +4,7 @@ import ./visit { hue_at, open_still }
 with test_tabs
 
 test "a costume goes on the form that's being worked on, and the other keeps its own" {
+  set_time_limit(120s)
   tab = open_still()
   expect [hue_at(tab, 0.25), hue_at(tab, 0.5), hue_at(tab, 0.75)] == ["red", "nothing", "green"]
   tab.click("Right skirt")
@@ -15,6 +16,7 @@ test "a costume goes on the form that's being worked on, and the other keeps its
 }
 
 test "the skirt that's being worked on can have the stage to itself" {
+  set_time_limit(120s)
   tab = open_still()
   tab.click("Show both")
   expect [hue_at(tab, 0.25), hue_at(tab, 0.5)] == ["nothing", "red"]

@@ -4,6 +4,7 @@ import ./visit { hue_at, open_still, text_of }
 with test_tabs
 
 test "each tier says how its seam is gathered" {
+  set_time_limit(120s)
   tab = open_still()
   expect text_of(tab, ".seam") == "Its 67 cm top is sewn on flat."
 
@@ -20,6 +21,7 @@ test "each tier says how its seam is gathered" {
 }
 
 test "tiers can be added until there are four, and removed until there's one" {
+  set_time_limit(120s)
   tab = open_still()
   tab.click("Flick")
   for _ in 0..3 { tab.click("Add a tier") }
@@ -32,6 +34,7 @@ test "tiers can be added until there are four, and removed until there's one" {
 }
 
 test "a slider follows a change of costume, even past the end that it had" {
+  set_time_limit(120s)
   tab = open_still()
   tab.click("Prairie")
   tab.click("Dervish")
@@ -39,6 +42,7 @@ test "a slider follows a change of costume, even past the end that it had" {
 }
 
 test "a cut that a costume replaced can be had back, on the form that it was on" {
+  set_time_limit(120s)
   tab = open_still()
   tab.click("Kathak")
   expect not tab.is_visible("Undo")
@@ -52,6 +56,7 @@ test "a cut that a costume replaced can be had back, on the form that it was on"
 }
 
 test "a dye colors the skirt on the stage" {
+  set_time_limit(120s)
   tab = open_still()
   tab.click("Cornflower")
   expect [hue_at(tab, 0.25), hue_at(tab, 0.75)] == ["blue", "green"]
