@@ -8,6 +8,7 @@ import ./folds
 import ./form { Point, Turn, forward_at, pushed_out, turn_by, turned }
 import ./links { Hinge, Link, hinges_of, links_of }
 import ./pose { Pose }
+import ./stitching { Stitching }
 import ./turntable { Turntable, tick }
 import ./warp { Warp }
 import ./weave { Row, first_hanging, sew }
@@ -25,6 +26,7 @@ pub type Cloth {
   pub readonly velocities: List<Point>,
   warp: Warp,
   links: List<Link>,
+  stitching: Stitching,
   hinges: List<Hinge>,
   waistband: List<Point>,  // Its knots, before the stand has turned.
   targets: List<Point>,    // Where each knot is heading, during a tick.
@@ -44,6 +46,7 @@ pub fn Cloth.new(cut: Cut, stand: Turntable = Turntable {}) -> Cloth {
     velocities: List.filled(folded.size, Point.zero()),
     warp: Warp(weave),
     links: links_of(weave),
+    stitching: Stitching(weave),
     hinges: hinges_of(weave.rows, cut),
     waistband: folded[..first_hanging],
     targets: folded,
@@ -88,6 +91,7 @@ pub fn Cloth.advance(edit self, stand: Turntable) {
 
   for link in @links { link.enforce(edit @targets) }
   @warp.enforce(edit @targets)
+  @stitching.draw_tight(edit @targets, edit @warp)
   @land(turn)
   @ticks += 1
 }

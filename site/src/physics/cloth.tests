@@ -3,10 +3,13 @@ import random
 import ../rules/cut { Fabric, Trim, panel_counts }
 import ../rules/tiers { Shape }
 import ../rules/pattern { draft }
+import ../rules/presets { Preset }
 import ../rules/reach { widest_mm }
 import ../rules/samples { AnyCut, cut_of, tier }
+import ../rules/seams { seams_of }
 import ./measure
 import ./turntable { Drive, Turntable }
+import ./weave { Thread }
 
 pub data Rig { cloth: Cloth, stand: Turntable = Turntable {} }
 
@@ -89,15 +92,47 @@ test "a skirt that's sewn on a spinning stand is already flying" {
   }
 }
 
+// The threads along each seam.
+fn stitches_of(cut: Cut) -> List<List<Thread>> {
+  weave = sew(cut)
+  grid = weave.grid
+  between = Map.of(weave.threads, thread => ((thread.from, thread.to), thread))
+  seams_of(draft(cut)).map(seam => {
+    edge = seam.second
+    gaps = if edge.side == :top { grid.gaps_across() } else { grid.gaps_down(edge.ring) }
+    List.filled_by(gaps, gap => {
+      ends = (grid.knot_on(edge, gap), grid.knot_on(edge, gap + 1))
+      between.get(ends) else panic("a stitch is missing")
+    })
+  })
+}
+
+fn Cloth.span_of(self, thread: Thread) -> F64 {
+  (@pose.points[thread.to] - @pose.points[thread.from]).length()
+}
+
+// The legs and the limit on flare move a knot after its seam is drawn tight. In the tick when a hem
+// slams into one, that can add a few millimeters to an upright stitch, which may have only 26.
+fn Cloth.expect_to_hold(self, seam: [Thread]) {
+  (most_in_all, most_for_one) = if seam[0].grain == :weft { (1.06, 1.12) } else { (1.12, 1.25) }
+  expect seam.sum(stitch => @span_of(stitch)) / seam.sum(stitch => stitch.length) < most_in_all
+  for stitch in seam { expect @span_of(stitch) / stitch.length < most_for_one }
+}
+
 // Spins a skirt flat out, throws it into reverse and stops it dead.
 fn expect_to_survive(cut: Cut) {
   var rig = rig_for(cut)
   threads = sew(cut).threads.filter(thread => thread.grain != :bias)
   flat_length = math.sum_of(threads, thread => thread.length)
   limit = F64(widest_mm(draft(cut))) / 1000.0
+  seams = stitches_of(cut)
   for drive in [Drive.motor(100.0), Drive.motor(-100.0), Drive.brake] {
     for _ in 0..6 {
-      rig.run(drive, 0.25)
+      for _ in 0..10 {
+        rig.run(drive, 0.025)
+        for seam in seams { rig.cloth.expect_to_hold(seam) }
+      }
+
       points = rig.cloth.pose.points
       stretch = math.sum_of(threads, thread => {
         max((points[thread.to] - points[thread.from]).length() - thread.length, 0.0)
@@ -127,6 +162,45 @@ test "the most extreme cuts survive rough handling, within their patterns' limit
       cut_of([tier(:double_circle, 87), tier(:rectangle, 8, 40)], trim: :horsehair),
     )
   )
+}
+
+test "so does every costume" {
+  set_time_limit(120s)
+  expect_to_survive(Preset.all[each(0..Preset.all.size)].outfit().cut)
+}
+
+test "so do the cuts that strain a seam hardest, with heavy flounces on narrow or shallow tiers" {
+  set_time_limit(120s)
+  fullest = tier(:double_circle, 23, 250)
+  expect_to_survive(
+    each(
+      cut_of([tier(:rectangle, 20, 40), tier(:double_circle, 75, 250)], 16, :chiffon, :coins),
+      cut_of([tier(:rectangle, 50, 40), tier(:double_circle, 45, 250)], 16, :denim),
+      cut_of([tier(:rectangle, 26, 40), fullest, fullest, fullest], 16, :chiffon, :coins),
+      cut_of([tier(:trumpet, 50, 40), tier(:circle, 8, 250)], 4, :satin, :coins),
+      cut_of(
+        [
+          tier(:double_circle, 8, 92), tier(:rectangle, 8, 192), tier(:double_circle, 69, 250),
+          tier(:double_circle, 9, 250),
+        ],
+        4,
+        :taffeta,
+        :coins,
+      ),
+    )
+  )
+}
+
+test "a gathered seam that's spun open is as long as its shorter edge, in even stitches" {
+  set_time_limit(120s)
+
+  // The upper tier is 1344 mm round, which is 14 mm to a stitch.
+  cloth = spinning(cut_of([tier(:rectangle, 30, 200), tier(:rectangle, 40, 250)]), 12.0).cloth
+  row = cloth.grid.seam_rows[2]
+  for column in 0..columns {
+    expect (cloth.pose.at(row, column + 1) - cloth.pose.at(row, column)).length()
+      .is_near(0.014, 0.0007)
+  }
 }
 
 test "cuts that are chosen at random survive it too" {

@@ -26,7 +26,7 @@ pub fn links_of(weave: Weave) -> List<Link> {
   hanging.map(thread => link_for(thread, weave.rows))
 }
 
-fn link_for(thread: Thread, rows: [Row]) -> Link {
+pub fn link_for(thread: Thread, rows: [Row]) -> Link {
   (upper, lower) = (rows[thread.from / columns], rows[thread.to / columns])
   length = thread.length
   var shortest = min(0.95 * length, widest_fold), longest = length
