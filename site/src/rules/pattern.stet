@@ -1,6 +1,6 @@
 // Drafts the flat pattern pieces for a cut. Lengths here are whole millimeters.
 import ./cut { Cut, PanelCount }
-import ./tiers { Shape, Tier }
+import ./tiers { Shape, Tier, max_tiers }
 
 pub const waist_mm = 672
 pub const waistband_mm = 30
@@ -14,7 +14,7 @@ const hip_drop_mm = 168
 pub data Panel { shape: Shape, top: Int, depth: Int } where top > 0 and 0 < depth <= 950
 
 // Each ring is `count` copies of one panel. The first ring is the waistband, and the tiers follow.
-pub data Pattern { count: PanelCount, rings: List<Panel> }
+pub data Pattern { count: PanelCount, rings: List<Panel> } where 2 <= rings.size <= max_tiers + 1
 
 // How much wider than its top a panel is, `down` from there. This rounds up, as the need to clear
 // the form does, or a circle would be gathered by a millimeter for no reason.
@@ -42,14 +42,37 @@ pub fn girth_needed(down: Int) -> Int {
 // The top edge that a tier asks for, under an edge of the given length.
 pub fn top_wanted(tier: Tier, edge_above: Int) -> Int { edge_above * tier.fullness / 100 }
 
-// Drafts a tier that begins `start` below the waist. It's cut wider than it asks to be if it
-// wouldn't go round the form otherwise.
-fn draft_panel(tier: Tier, count: PanelCount, edge_above: Int, start: Int) -> Panel {
-  claim result.shape == tier.shape and result.depth == tier.depth_cm * 10
-  claim result.top >= top_wanted(tier, edge_above)
-  claim every down in 0..=result.depth {
-    result.width_at(count, down) * count >= girth_needed(start + down)
+spec fn clears_form(panel: Panel, count: PanelCount, start: Int) -> Bool {
+  every down in 0..=panel.depth {
+    panel.width_at(count, down) * count >= girth_needed(start + down)
   }
+}
+
+// Whether panels that were a millimeter narrower would be too tight somewhere.
+spec fn only_just_clears(panel: Panel, count: PanelCount, start: Int) -> Bool {
+  any down in 0..=panel.depth {
+    (panel.width_at(count, down) - 1) * count < girth_needed(start + down)
+  }
+}
+
+// A panel has the shape, length and gather that its tier asks for. If that wouldn't go round the
+// form, `start` below the waist, it's cut just wide enough to.
+spec fn is_cut_as(
+  panel: Panel,
+  tier: Tier,
+  count: PanelCount,
+  edge_above: Int,
+  start: Int,
+) -> Bool {
+  wanted = edge_above * tier.fullness / 100
+  is_gathered =
+    panel.top == wanted or (panel.top > wanted and only_just_clears(panel, count, start))
+  is_shaped = panel.shape == tier.shape and panel.depth == tier.depth_cm * 10
+  is_shaped and is_gathered and clears_form(panel, count, start)
+}
+
+fn draft_panel(tier: Tier, count: PanelCount, edge_above: Int, start: Size) -> Panel {
+  claim is_cut_as(result, tier, count, edge_above, start)
 
   depth = tier.depth_cm * 10
   var top = max(top_wanted(tier, edge_above), 1)
@@ -63,11 +86,31 @@ fn draft_panel(tier: Tier, count: PanelCount, edge_above: Int, start: Int) -> Pa
 
 pub fn draft(cut: Cut) -> Pattern {
   claim result.count == cut.panels and result.rings.size == cut.tiers.list.size + 1
+  claim result.rings[0].shape == :rectangle and result.rings[0].depth == waistband_mm
+  claim result.rings[0].bottom(cut.panels) * cut.panels == waist_mm
+  claim result.start_of(result.rings.size) == cut.tiers.length_cm() * 10
+  claim every index, tier in cut.tiers.list {
+    edge_above = result.rings[index].bottom(cut.panels)
+    is_cut_as(result.rings[index + 1], tier, cut.panels, edge_above, result.start_of(index + 1))
+  }
 
   count = cut.panels
   var above = Panel { shape: :rectangle, top: waist_mm / count, depth: waistband_mm }
   var rings: List<Panel> = [above], start = 0
-  for tier in cut.tiers.list {
+  for index, tier in cut.tiers.list {
+    invariant rings.size == index + 1 and above == rings[index]
+    invariant start == rings[1..].sum(panel => panel.depth)
+    invariant start == cut.tiers.list[..index].sum(done => Int(done.depth_cm)) * 10
+    invariant every done in 0..index {
+      is_cut_as(
+        rings[done + 1],
+        cut.tiers.list[done],
+        count,
+        rings[done].bottom(count),
+        rings[1..done + 1].sum(panel => panel.depth),
+      )
+    }
+
     above = draft_panel(tier, count, above.bottom(count), start)
     rings.push(above)
     start += above.depth
@@ -78,6 +121,13 @@ pub fn draft(cut: Cut) -> Pattern {
 
 // The rings below the waistband.
 pub fn Pattern.tiers(self) -> [Panel] { @rings[1..] }
+
+// How far below the waist seam a ring begins. The ring after the last begins at the hem.
+pub spec fn Pattern.start_of(self, ring: Int) -> Int {
+  require 1 <= ring <= @rings.size
+
+  @rings[1..ring].sum(panel => panel.depth)
+}
 
 pub fn Pattern.hem_mm(self) -> Int { @rings[@rings.size - 1].bottom(@count) * @count }
 

@@ -8,6 +8,25 @@ test "a circle skirt has the hem and the area of a ring" {
   expect pattern.square_meters().is_near(3.1416 * (0.707 * 0.707 - 0.107 * 0.107), 0.005)
 }
 
+// The claims take a panel's width from `width_at`, so they can't tell if that's wrong.
+test "each shape widens as its name says" {
+  // Halfway down and at the hem, the 1344 mm top has gained a share of a circle of radius 300 or
+  // 600 mm. A trumpet gains that radius, and then an eighth or all of four times its length.
+  (shape, halfway, hem) = each(
+    (Shape.rectangle, 1344, 1344),
+    (Shape.gore, 1815, 2286),
+    (Shape.trumpet, 1944, 4344),
+    (Shape.half_circle, 2286, 3229),
+    (Shape.circle, 3229, 5114),
+    (Shape.double_circle, 5114, 8884),
+  )
+  count: PanelCount = each(4, 6, 8, 12, 16)
+  panel = draft(cut_of([tier(shape, 60, 200)], panels: count)).rings[1]
+  expect panel.width_at(count, 0) * count == 1344
+  expect panel.width_at(count, 300) == halfway.ceil_div(count)
+  expect panel.bottom(count) == hem.ceil_div(count)
+}
+
 test "each gathered tier multiplies the one above" {
   cut = cut_of([tier(:rectangle, 30, 200), tier(:rectangle, 20, 150)], panels: 4, trim: :coins)
   expect draft(cut).rings.map(panel => panel.top) == [168, 336, 504]
