@@ -4,7 +4,7 @@
 import ../rules/cut { Cut }
 import ../rules/grid { columns, knot_at }
 import ./form { Point }
-import ./weave { Row, Thread, Weave, waist_row }
+import ./weave { Row, Thread, Weave, first_hanging, waist_row }
 
 // Keeps two knots within a range of distances. `share` is how much of the moving `from` does.
 pub data Link { from: u16, to: u16, shortest: F64, longest: F64, share: F64 }
@@ -16,7 +16,18 @@ pub const widest_fold = 0.075
 // How far the weave can be skewed, in radians.
 const skew = 0.45
 
+spec fn holds(link: Link, thread: Thread) -> Bool {
+  link.from == thread.from and link.to == thread.to and identical(link.longest, thread.length)
+}
+
 pub fn links_of(weave: Weave) -> List<Link> {
+  // Each stitch of a gathered seam is held to its own length, as all the hanging weft is.
+  claim every thread in weave.threads {
+    if thread.grain == :weft and thread.to >= first_hanging {
+      any link in result { holds(link, thread) }
+    }
+  }
+
   var hanging =
     weave.threads.filter(thread => thread.grain != :warp and thread.to / columns > waist_row)
 
@@ -27,6 +38,8 @@ pub fn links_of(weave: Weave) -> List<Link> {
 }
 
 pub fn link_for(thread: Thread, rows: [Row]) -> Link {
+  claim if thread.grain == :weft { holds(result, thread) }
+
   (upper, lower) = (rows[thread.from / columns], rows[thread.to / columns])
   length = thread.length
   var shortest = min(0.95 * length, widest_fold), longest = length

@@ -5,7 +5,7 @@ import ../rules/flat { flat_point }
 import ../rules/grid { Grid, columns }
 import ../rules/pattern { Pattern, draft }
 import ../rules/reach { girths_of, reaches_of }
-import ../rules/seams { Seam, seams_of, stitch }
+import ../rules/seams { Seam, joins_neighbors, seams_of }
 
 // The waistband's two rows are fixed to the form, and the rest hang from the second.
 pub const waist_row = 1
@@ -33,7 +33,27 @@ pub data Weave { grid: Grid, rows: List<Row>, threads: List<Thread> }
 
 fn meters(mm: Int) -> F64 { F64(mm) / 1000.0 }
 
+// Whether `threads` join each knot of a level seam to the next, by an equal share of its shorter
+// edge.
+spec fn is_gathered(threads: [Thread], pattern: Pattern, grid: Grid, seam: Seam) -> Bool {
+  upper = pattern.rings[seam.first.ring].bottom(pattern.count)
+  lower = pattern.rings[seam.second.ring].top
+  every index in 0..grid.gaps_across() {
+    any thread in threads {
+      thread.grain == :weft
+        and thread.from == grid.knot_on(seam.first, index)
+        and thread.to == grid.knot_on(seam.first, index + 1)
+        and identical(thread.length, F64(min(upper, lower)) / 1000.0 / F64(grid.gaps_across()))
+    }
+  }
+}
+
 pub fn sew(cut: Cut) -> Weave {
+  claim result.grid == Grid.of(draft(cut))
+  claim every seam in seams_of(draft(cut)) {
+    if seam.first.side == :bottom { is_gathered(result.threads, draft(cut), result.grid, seam) }
+  }
+
   pattern = draft(cut)
   grid = Grid.of(pattern)
   var threads = List<Thread>()
@@ -41,7 +61,14 @@ pub fn sew(cut: Cut) -> Weave {
     for place in 0..pattern.count { threads.append(weave_piece(pattern, grid, ring, place)) }
   }
 
-  for seam in seams_of(pattern) { threads.append(sew_seam(pattern, grid, seam)) }
+  seams = seams_of(pattern)
+  for index, seam in seams {
+    invariant every done in seams[..index] {
+      if done.first.side == :bottom { is_gathered(threads, pattern, grid, done) }
+    }
+
+    threads.append(sew_seam(pattern, grid, seam))
+  }
 
   var rows = rows_of(pattern, grid)
   weigh(edit rows, cut)
@@ -92,7 +119,7 @@ type Piece { pattern: read Pattern, grid: read Grid, ring: Size, place: Size }
 fn Piece.thread(self, grain: Grain, from: (Int, Int), to: (Int, Int)) -> Thread {
   panel = @pattern.rings[@ring]
   ends = [from, to].map(((across, down)) => {
-    share = F64(across) / F64(@grid.gaps_across())
+    share = @grid.share_at(across)
     flat_point(panel, @pattern.count, share, panel.depth * down / @grid.gaps_down(@ring))
   })
 
@@ -127,6 +154,10 @@ fn weave_piece(pattern: Pattern, grid: Grid, ring: Size, place: Size) -> List<Th
 }
 
 fn sew_seam(pattern: Pattern, grid: Grid, seam: Seam) -> List<Thread> {
+  proved require grid.fits(pattern) and joins_neighbors(seam, pattern.rings.size, pattern.count)
+  claim if seam.first.side == :bottom { is_gathered(result, pattern, grid, seam) }
+  claim result.size == grid.gaps_on(seam.first)
+
   (first, second) = (seam.first, seam.second)
 
   // The two edges of an upright seam are mirror images, so there's nothing to gather.
@@ -138,14 +169,12 @@ fn sew_seam(pattern: Pattern, grid: Grid, seam: Seam) -> List<Thread> {
     )
   }
 
-  upper = meters(pattern.rings[first.ring].bottom(pattern.count))
-  lower = meters(pattern.rings[second.ring].top)
+  shorter = min(pattern.rings[first.ring].bottom(pattern.count), pattern.rings[second.ring].top)
   gaps = grid.gaps_across()
-  stitches = List.filled_by(gaps + 1, index => stitch(upper, lower, index, gaps))
   List.filled_by(gaps, index => Thread {
     from: grid.knot_on(first, index),
     to: grid.knot_on(first, index + 1),
     grain: :weft,
-    length: stitches[index + 1].on_seam - stitches[index].on_seam,
+    length: meters(shorter) / F64(gaps),
   })
 }

@@ -47,6 +47,19 @@ pub fn Grid.knot_in(self, ring: Size, place: Size, across: Int, down: Int) -> In
   knot_at(@seam_rows[ring] + down, place * @gaps_across() + across)
 }
 
+// How far across its piece a knot is, from 0 at the left edge to 1 at the right.
+pub fn Grid.share_at(self, across: Int) -> F64 { F64(across) / F64(@gaps_across()) }
+
+// The knots divide a top or a bottom edge equally from end to end, whatever its length. So where
+// two edges share their knots, each stitch takes up the same surplus of the longer.
+pub proof fn gathers_evenly(grid: Grid, across: Int) {
+  require 0 <= across < grid.gaps_across()
+
+  spec share = grid.share_at(across + 1) - grid.share_at(across)
+  claim (share - 1.0 / F64(grid.gaps_across())).abs() <= 1e-12
+  claim grid.share_at(0).abs() <= 1e-12 and (grid.share_at(grid.gaps_across()) - 1.0).abs() <= 1e-12
+}
+
 // How many threads run along an edge.
 pub spec fn Grid.gaps_on(self, edge: Edge) -> Int {
   if edge.side is :top | :bottom { @gaps_across() } else { @gaps_down(edge.ring) }

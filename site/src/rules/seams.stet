@@ -1,4 +1,4 @@
-// Which edge is sewn to which, and how a longer edge is gathered onto a shorter one.
+// Which edge is sewn to which.
 import ./pattern { Pattern }
 
 pub type Side = top | bottom | left | right
@@ -69,30 +69,4 @@ spec fn seams_so_far(pattern: Pattern, edge: Edge, ring: Int, place: Int) -> Int
   its_place = if edge.side == :left { previous } else { edge.place }
   is_done = its_ring < ring or (its_ring == ring and its_place < place)
   if must_be_sewn(pattern, edge) and is_done { 1 } else { 0 }
-}
-
-// Where a stitch goes through each of a seam's two edges, measured along that edge, and how far
-// along the finished seam it then lies.
-pub data Stitch { on_first: F64, on_second: F64, on_seam: F64 }
-
-// Places one stitch of a seam that's divided into `gaps` parts. Both edges are divided equally,
-// so every part has the same surplus of the longer one, and the seam is as long as the shorter.
-pub fn stitch(first_length: F64, second_length: F64, index: Int, gaps: Int) -> Stitch {
-  require 0 <= index <= gaps and 1 <= gaps <= 100
-
-  share = F64(index) / F64(gaps)
-  (on_first, on_second) = (first_length * share, second_length * share)
-  Stitch { on_first, on_second, on_seam: min(first_length, second_length) * share }
-}
-
-// Between any two stitches lies an equal share of each edge, to a millionth of a meter.
-pub proof fn gathers_evenly(first: F64, second: F64, index: Int, gaps: Int) {
-  require 0.0 <= first <= 1e6 and 0.0 <= second <= 1e6
-  require 0 <= index < gaps and gaps <= 100
-
-  spec here = stitch(first, second, index, gaps)
-  spec next = stitch(first, second, index + 1, gaps)
-  claim (next.on_first - here.on_first - first / F64(gaps)).abs() <= 1e-6
-  claim (next.on_second - here.on_second - second / F64(gaps)).abs() <= 1e-6
-  claim (next.on_seam - here.on_seam - min(first, second) / F64(gaps)).abs() <= 1e-6
 }
