@@ -10,8 +10,9 @@ const hips_mm = 1008
 const hip_drop_mm = 168
 
 // A flat piece of cloth, which is the same on the left and the right. `top` is its top edge's
-// length.
-pub data Panel { shape: Shape, top: Int, depth: Int } where top > 0 and 0 < depth <= 950
+// length, whose limit keeps the arithmetic in range, and is more than any cut needs.
+pub data Panel { shape: Shape, top: Int, depth: Int }
+  where 0 < top <= 1_000_000 and 0 < depth <= 950
 
 // Each ring is `count` copies of one panel. The first ring is the waistband, and the tiers follow.
 pub data Pattern { count: PanelCount, rings: List<Panel> } where 2 <= rings.size <= max_tiers + 1
@@ -20,7 +21,7 @@ pub data Pattern { count: PanelCount, rings: List<Panel> } where 2 <= rings.size
 // the form does, or a circle would be gathered by a millimeter for no reason.
 fn spread(shape: Shape, depth: Int, count: PanelCount, down: Int) -> Int {
   require 0 <= down <= depth and 0 < depth <= 950
-  claim result >= 0
+  claim 0 <= result <= 4000
 
   (down * shape.sweep / 1000 + down * down * down * shape.kick / (depth * depth)).ceil_div(count)
 }
@@ -72,11 +73,15 @@ spec fn is_cut_as(
 }
 
 fn draft_panel(tier: Tier, count: PanelCount, edge_above: Int, start: Size) -> Panel {
+  require 0 < edge_above <= 300_000
+  claim never panics
   claim is_cut_as(result, tier, count, edge_above, start)
 
   depth = tier.depth_cm * 10
   var top = max(top_wanted(tier, edge_above), 1)
   for down in 0..=depth {
+    invariant 0 < top <= 1_000_000
+
     needed = girth_needed(start + down).ceil_div(count)
     top = max(top, needed - spread(tier.shape, depth, count, down))
   }
@@ -85,6 +90,7 @@ fn draft_panel(tier: Tier, count: PanelCount, edge_above: Int, start: Size) -> P
 }
 
 pub fn draft(cut: Cut) -> Pattern {
+  claim never panics
   claim result.count == cut.panels and result.rings.size == cut.tiers.list.size + 1
   claim result.rings[0].shape == :rectangle and result.rings[0].depth == waistband_mm
   claim result.rings[0].bottom(cut.panels) * cut.panels == waist_mm
@@ -99,6 +105,7 @@ pub fn draft(cut: Cut) -> Pattern {
   var rings: List<Panel> = [above], start = 0
   for index, tier in cut.tiers.list {
     invariant rings.size == index + 1 and above == rings[index]
+    invariant above.top <= [200, 10_000, 40_000, 200_000, 600_000][index]
     invariant start == rings[1..].sum(panel => panel.depth)
     invariant start == cut.tiers.list[..index].sum(done => Int(done.depth_cm)) * 10
     invariant every done in 0..index {
@@ -125,8 +132,15 @@ pub fn Pattern.tiers(self) -> [Panel] { @rings[1..] }
 // How far below the waist seam a ring begins. The ring after the last begins at the hem.
 pub spec fn Pattern.start_of(self, ring: Int) -> Int {
   require 1 <= ring <= @rings.size
+  claim result >= 0
 
   @rings[1..ring].sum(panel => panel.depth)
+}
+
+pub proof fn rings_follow_on(pattern: Pattern, ring: Int) {
+  require 1 <= ring < pattern.rings.size
+  claim pattern.start_of(ring + 1) == pattern.start_of(ring) + pattern.rings[ring].depth
+  claim pattern.start_of(ring + 1) <= pattern.start_of(pattern.rings.size)
 }
 
 pub fn Pattern.hem_mm(self) -> Int { @rings[@rings.size - 1].bottom(@count) * @count }

@@ -1,20 +1,88 @@
 // How wide a pattern lets its skirt flare. Two things limit each level of the skirt: a ring of
 // cloth opens no further than a circle, and the cloth between two rings spans no more than its
 // length.
-import ./pattern { Pattern }
+import ./cut { Cut }
+import ./pattern { Pattern, draft, rings_follow_on }
 
-// The length of cloth round the skirt at each millimeter from the waist seam down to the hem. At a
-// seam, that's the shorter of its edges.
+// The length of cloth round the skirt, `down` from the top of a ring. At a seam, that's the shorter
+// of its edges.
+pub spec fn girth_at(pattern: Pattern, ring: Int, down: Int) -> Int {
+  require 1 <= ring < pattern.rings.size and 0 <= down <= pattern.rings[ring].depth
+
+  (rings, count) = (pattern.rings, pattern.count)
+  own = rings[ring].width_at(count, down)
+  if down == 0 { return min(rings[ring - 1].bottom(count), own) * count }
+  is_on_next = down == rings[ring].depth and ring + 1 < rings.size
+  if is_on_next { min(own, rings[ring + 1].top) * count } else { own * count }
+}
+
+// The girth at each millimeter from the waist seam down to the hem.
 pub fn girths_of(pattern: Pattern) -> List<Int> {
+  claim never panics
+  claim result.size == pattern.start_of(pattern.rings.size) + 1
+  claim every girth in result { 0 < girth < 20_000_000 }
+  claim every ring in 1..pattern.rings.size {
+    every down in 0..=pattern.rings[ring].depth {
+      result[pattern.start_of(ring) + down] == girth_at(pattern, ring, down)
+    }
+  }
+
   count = pattern.count
-  var girths: List<Int> = [pattern.rings[0].bottom(count) * count]
-  for panel in pattern.tiers() {
-    seam = girths.size - 1
-    girths[seam] = min(girths[seam], panel.top * count)
-    for down in 1..=panel.depth { girths.push(panel.width_at(count, down) * count) }
+  var girths = List<Int>()
+  for ring in 1..pattern.rings.size {
+    invariant girths.size == pattern.start_of(ring)
+    invariant every done in 1..ring { has_ring(girths, pattern, done) }
+
+    panel = pattern.rings[ring]
+    spec above = girths
+    girths.push(min(pattern.rings[ring - 1].bottom(count), panel.top) * count)
+    for down in 1..panel.depth {
+      invariant girths.size == above.size + down and girths[..above.size] == above
+      invariant every done in 0..down { girths[above.size + done] == girth_at(pattern, ring, done) }
+
+      girths.push(panel.width_at(count, down) * count)
+    }
+
+    proof rings_follow_on(pattern, ring)
+    prove has_ring(girths, pattern, ring)
+    prove every done in 1..ring { has_ring(girths, pattern, done) } by {
+      keeps_ring(above, girths, pattern, done)
+    }
+  }
+
+  spec above_hem = girths
+  girths.push(pattern.hem_mm())
+  prove every ring in 1..pattern.rings.size { has_ring(girths, pattern, ring) } by {
+    keeps_ring(above_hem, girths, pattern, ring)
+  }
+
+  prove every ring in 1..pattern.rings.size {
+    depth = pattern.rings[ring].depth
+    girths[pattern.start_of(ring) + depth] == girth_at(pattern, ring, depth)
+  } by {
+    rings_follow_on(pattern, ring)
+    if ring + 1 < pattern.rings.size {
+      prove has_ring(girths, pattern, ring + 1)
+      prove girths[pattern.start_of(ring + 1)] == girth_at(pattern, ring + 1, 0)
+    }
   }
 
   girths
+}
+
+// Whether `girths` has every level of a ring but its last.
+spec fn has_ring(girths: [Int], pattern: Pattern, ring: Int) -> Bool {
+  require 1 <= ring < pattern.rings.size
+
+  (start, depth) = (pattern.start_of(ring), pattern.rings[ring].depth)
+  start + depth <= girths.size
+    and every down in 0..depth { girths[start + down] == girth_at(pattern, ring, down) }
+}
+
+proof fn keeps_ring(before: [Int], after: [Int], pattern: Pattern, ring: Int) {
+  require 1 <= ring < pattern.rings.size and has_ring(before, pattern, ring)
+  require before.size <= after.size and after[..before.size] == before
+  claim has_ring(after, pattern, ring)
 }
 
 // 710 / 113 is a hair over two pi, so this never errs on the wide side.
@@ -23,7 +91,9 @@ fn radius_of(girth: Int) -> Int { (girth * 113).floor_div(710) }
 // How far from the stand's axis each of those levels can get, in millimeters.
 pub fn reaches_of(girths: [Int]) -> List<Int> {
   claim result.size == girths.size
+  claim if girths.all(girth => girth >= 0) { result.all(reach => reach >= 0) }
   claim every level in 0..girths.size { result[level] * 710 <= girths[level] * 113 }
+  claim every level in 0..girths.size { result[level] <= result[0] + level }
   claim every level in 1..girths.size { (result[level] - result[level - 1]).abs() <= 1 }
 
   // Nothing else holds a level in: it's at its own circle, or at full stretch from a neighbor.
@@ -64,7 +134,29 @@ spec fn is_taut(girths: [Int], reaches: [Int], level: Int) -> Bool {
 
 // The width of the skirt when it's as open as it can be.
 pub fn widest_mm(pattern: Pattern) -> Int {
+  spec reaches = reaches_of(girths_of(pattern))
+  claim every reach in reaches { 2 * reach <= result }
+  claim any reach in reaches { 2 * reach == result }
+
   2 * (reaches_of(girths_of(pattern)).max() else panic("a pattern has a waist"))
+}
+
+// Whatever the rules above say, a skirt can't be wider than the circle that its longest ring of
+// cloth makes, or than its 214 mm waist with its whole length held straight out on both sides.
+pub proof fn widest_is_possible(cut: Cut) {
+  spec widest = widest_mm(draft(cut))
+  claim any girth in girths_of(draft(cut)) { widest * 3_141_592 <= girth * 1_000_000 }
+  claim 0 <= widest <= 214 + 2 * cut.tiers.length_cm() * 10
+
+  girths = girths_of(draft(cut))
+  prove girths[draft(cut).start_of(1)] == girth_at(draft(cut), 1, 0) <= 672
+  if reaches_of(girths) returns reaches {
+    prove reaches[0] <= 106
+    if reaches.find_where(reach => 2 * reach == widest) is some(level) {
+      prove 0 <= reaches[level] <= 106 + level
+      prove widest * 3_141_592 <= girths[level] * 1_000_000
+    }
+  }
 }
 
 // Draws a point toward the axis until it's within `reach`, whatever a simulation has made of it.
