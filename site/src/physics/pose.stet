@@ -1,15 +1,15 @@
 // Where a skirt's knots are. Everything that's drawn or measured is read from a Pose.
 import vectors { vec3 }
 import ../rules/grid { columns, knot_at }
-import ../rules/reach { hold_within, is_within }
+import ../rules/reach { Reach, hold_within, is_within }
 import ./form { Point }
 import ./weave { Row }
 
 // No knot is ever further from the stand's axis than its pattern allows.
-pub type Pose { pub readonly points: List<Point>, reaches: List<F64> }
+pub type Pose { pub readonly points: List<Point>, pub readonly reaches: List<Reach> }
   claim @points.size == @reaches.size
   claim every knot in 0..@points.size {
-    if @reaches[knot] >= 0.0 { is_within(@reaches[knot], @points[knot].x, @points[knot].z) }
+    is_within(@reaches[knot], @points[knot].x, @points[knot].z)
   }
 
 // The knots begin on the axis, until they're placed.

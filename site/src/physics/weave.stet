@@ -3,8 +3,8 @@
 import ../rules/cut { Cut }
 import ../rules/flat { flat_point }
 import ../rules/grid { Grid, columns }
-import ../rules/pattern { Pattern, draft }
-import ../rules/reach { girths_of, reaches_of }
+import ../rules/pattern { Pattern, draft, rings_follow_on }
+import ../rules/reach { Reach, allowed_radius, girths_of, reaches_of }
 import ../rules/seams { Seam, joins_neighbors, seams_of }
 
 // The waistband's two rows are fixed to the form, and the rest hang from the second.
@@ -17,7 +17,7 @@ pub const first_hanging = (waist_row + 1) * columns
 pub data Row {
   drop: F64,
   pitch: F64,
-  reach: F64,
+  reach: Reach,
   area: F64 = 0.0,
   mass: F64 = 0.0,
   inertia: F64 = 0.0,
@@ -50,6 +50,7 @@ spec fn is_gathered(threads: [Thread], pattern: Pattern, grid: Grid, seam: Seam)
 
 pub fn sew(cut: Cut) -> Weave {
   claim result.grid == Grid.of(draft(cut))
+  claim are_limited(result.rows, draft(cut), result.grid)
   claim every seam in seams_of(draft(cut)) {
     if seam.first.side == :bottom { is_gathered(result.threads, draft(cut), result.grid, seam) }
   }
@@ -75,14 +76,64 @@ pub fn sew(cut: Cut) -> Weave {
   Weave { grid, rows, threads }
 }
 
-fn rows_of(pattern: Pattern, grid: Grid) -> List<Row> {
+// How many millimeters of cloth lie between the waist seam and a row, `down` rows into a ring.
+pub spec fn level_of(pattern: Pattern, grid: Grid, ring: Size, down: Int) -> Int {
+  require grid.fits(pattern) and 1 <= ring < pattern.rings.size
+
+  pattern.start_of(ring) + pattern.rings[ring].depth * down / grid.gaps_down(ring)
+}
+
+// Each row has the reach of its own level of the pattern, and none has more than the pattern
+// allows.
+pub spec fn are_limited(rows: [Row], pattern: Pattern, grid: Grid) -> Bool {
+  if not grid.fits(pattern) or rows.size != grid.seam_rows[pattern.rings.size] + 1 { return false }
+
+  reaches = reaches_of(girths_of(pattern))
+  rows.all(row => row.reach <= allowed_radius(pattern)) and every ring in 1..pattern.rings.size {
+    every down in 0..=grid.gaps_down(ring) {
+      (row, level) = (grid.seam_rows[ring] + down, level_of(pattern, grid, ring, down))
+      row < rows.size
+        and 0 <= level < reaches.size
+        and identical(rows[row].reach, F64(reaches[level]) / 1000.0)
+    }
+  }
+}
+
+spec fn has_levels(drops: [Int], pattern: Pattern, grid: Grid, ring: Size) -> Bool {
+  require grid.fits(pattern) and 1 <= ring < pattern.rings.size
+
+  grid.seam_rows[ring + 1] < drops.size and every down in 0..=grid.gaps_down(ring) {
+    drops[grid.seam_rows[ring] + down] == level_of(pattern, grid, ring, down)
+  }
+}
+
+// How far below the waist seam each row is, in millimeters.
+fn drops_of(pattern: Pattern, grid: Grid) -> List<Int> {
+  proved require grid.fits(pattern)
+  claim result.size == grid.seam_rows[pattern.rings.size] + 1
+  claim every ring in 1..pattern.rings.size { has_levels(result, pattern, grid, ring) }
+
   var drops: List<Int> = [-pattern.rings[0].depth, 0], start = 0
   for ring in 1..pattern.rings.size {
+    invariant drops.size == grid.seam_rows[ring] + 1
+    invariant start == pattern.start_of(ring) == drops[drops.size - 1]
+    invariant every done in 1..ring { has_levels(drops, pattern, grid, done) }
+
     (depth, gaps) = (pattern.rings[ring].depth, grid.gaps_down(ring))
-    for down in 1..=gaps { drops.push(start + depth * down / gaps) }
+    drops.append(List.filled_by(gaps, gap => start + depth * (gap + 1) / gaps))
     start += depth
+    proof rings_follow_on(pattern, ring)
+    prove has_levels(drops, pattern, grid, ring)
   }
 
+  drops
+}
+
+fn rows_of(pattern: Pattern, grid: Grid) -> List<Row> {
+  proved require grid.fits(pattern)
+  claim are_limited(result, pattern, grid)
+
+  drops = drops_of(pattern, grid)
   girths = girths_of(pattern)
   reaches = reaches_of(girths)
   drops.map(drop => Row {
@@ -94,6 +145,8 @@ fn rows_of(pattern: Pattern, grid: Grid) -> List<Row> {
 
 // Each row carries half of the cloth on either side of it, and the hem carries the trim too.
 fn weigh(edit rows: [Row], cut: Cut) {
+  claim every index, row in rows { identical(row.reach, (old rows)[index].reach) }
+
   for row in waist_row + 1..rows.size {
     half_depth = (rows[row].drop - rows[row - 1].drop) / 2.0
     rows[row - 1].area += half_depth * rows[row - 1].pitch

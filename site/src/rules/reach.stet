@@ -159,9 +159,15 @@ pub proof fn widest_is_possible(cut: Cut) {
   }
 }
 
+// Half of the figure that the page shows as "Pattern allows", in meters.
+pub spec fn allowed_radius(pattern: Pattern) -> F64 { F64(widest_mm(pattern) / 2) / 1000.0 }
+
+// A distance from the axis, in meters. It can't be NaN either.
+pub type Reach = F64 where it >= 0.0
+
 // Draws a point toward the axis until it's within `reach`, whatever a simulation has made of it.
-pub fn hold_within(reach: F64, x: F64, z: F64) -> (F64, F64) {
-  claim if reach >= 0.0 { is_within(reach, result.0, result.1) }
+pub fn hold_within(reach: Reach, x: F64, z: F64) -> (F64, F64) {
+  claim is_within(reach, result.0, result.1)
   claim if is_within(reach, x, z) { identical(result, (x, z)) }
 
   if is_within(reach, x, z) { return (x, z) }
