@@ -2,6 +2,7 @@
 import vectors { vec3 }
 import ../rules/cut { Cut }
 import ../rules/grid { Grid, columns, knot_at }
+import ../rules/pattern { draft }
 import ./air
 import ./drape { drape, gravity }
 import ./folds
@@ -11,7 +12,7 @@ import ./pose { Pose }
 import ./stitching { Stitching }
 import ./turntable { Turntable, tick }
 import ./warp { Warp }
-import ./weave { Row, first_hanging, sew }
+import ./weave { Row, are_limited, first_hanging, sew }
 
 // Drag and friction change slowly, so they're worked out only once in this many ticks.
 const ticks_per_drag = 4
@@ -20,6 +21,7 @@ const ticks_per_drag = 4
 const contact_radius = 0.17
 
 pub type Cloth {
+  pub readonly cut: Cut,
   pub readonly grid: Grid,
   pub readonly rows: List<Row>,
   pub readonly pose: Pose,
@@ -34,12 +36,19 @@ pub type Cloth {
   guessed_until: Int = 0,
   last_turned: Int = 0,  // The latest tick in which the stand was moving.
 }
+  // However the cloth moves, each knot is held to the reach that the cut gives its row.
+  claim are_limited(@rows, draft(@cut), @grid)
+  claim @pose.is_held_by(@rows)
+  claim every method { @cut == old @cut }
 
 // Sews a cut, and puts it on a stand that may already be spinning.
 pub fn Cloth.new(cut: Cut, stand: Turntable = Turntable {}) -> Cloth {
+  claim result.cut == cut
+
   weave = sew(cut)
   folded = drape(weave.rows, stand.speed)
   var cloth = Cloth {
+    cut,
     grid: weave.grid,
     rows: weave.rows,
     pose: Pose(weave.rows),

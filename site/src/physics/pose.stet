@@ -12,10 +12,14 @@ pub type Pose { pub readonly points: List<Point>, pub readonly reaches: List<Rea
     is_within(@reaches[knot], @points[knot].x, @points[knot].z)
   }
 
+pub spec fn Pose.is_held_by(self, rows: [Row]) -> Bool {
+  @reaches.size == rows.size * columns
+    and every knot, reach in @reaches { identical(reach, rows[knot / columns].reach) }
+}
+
 // The knots begin on the axis, until they're placed.
 pub fn Pose.new(rows: [Row]) -> Pose {
-  claim result.reaches.size == rows.size * columns
-  claim every knot, reach in result.reaches { identical(reach, rows[knot / columns].reach) }
+  claim result.is_held_by(rows)
 
   reaches = List.filled_by(rows.size * columns, knot => rows[knot / columns].reach)
   Pose { points: List.filled(reaches.size, vec3(0.0, 0.0, 0.0)), reaches }
