@@ -1,13 +1,24 @@
 // Turns the cloth's coarse grid of knots into a smooth surface, with shade in its folds.
 import ../physics/cloth { Cloth }
+import ../physics/flare { is_allowed, reach_is_allowed }
 import ../physics/weave { waist_row }
 import ../rules/grid { columns }
+import ../rules/reach { hold_within, is_within }
 import ./surface { Spot, Surface }
 
 const spots_per_column = 2
 
-// Every spot is an average of knots, so smoothing never draws a skirt wider than it is.
+// Every spot is an average of knots, so only rounding could put one beyond its row's reach. Each is
+// held within it all the same, which keeps the rule however the surface is smoothed.
 pub fn surface_of(cloth: Cloth) -> Surface {
+  claim result.columns == spots_per_column * columns
+  claim result.spots.size == cloth.rows.size * result.columns
+  claim every index, spot in result.spots {
+    is_within(cloth.rows[index / result.columns].reach, spot.point.x, spot.point.z)
+  }
+
+  claim every spot in result.spots { is_allowed(cloth.cut, spot.point) }
+
   spots =
     List.filled_by(cloth.pose.points.size, knot => spot_at(cloth, knot / columns, knot % columns))
   knots = Surface { columns, spots }
@@ -17,6 +28,8 @@ pub fn surface_of(cloth: Cloth) -> Surface {
     bunching = bunching_at(cloth, row)
     for column in 0..fine {
       var spot = between(knots, row, column)
+      (spot.point.x, spot.point.z) = hold_within(cloth.rows[row].reach, spot.point.x, spot.point.z)
+      proof reach_is_allowed(cloth, row, spot.point)
       spot.openness *= 1.0 - bunching * creases[column]
       smooth.push(spot)
     }
