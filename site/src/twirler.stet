@@ -23,8 +23,13 @@ pub unique type Twirler {
   skirt_texture: Texture,
   form_texture: Texture,
 }
+  // The cloth is sewn from the outfit's cut, and no outline is left from a wider one.
+  claim @cloth.cut == @outfit.cut
+  claim @record.outline.is_allowed_by(@outfit.cut)
 
 export fn dress(outfit: Outfit, stand: Turntable) -> Twirler {
+  claim result.outfit == outfit
+
   cloth = Cloth(outfit.cut, stand)
   skirt_texture = texture_of(cloth, outfit.cut.trim, outfit.coloring)
   Twirler { outfit, cloth, angle: stand.angle, skirt_texture, form_texture: mannequin.covering() }
@@ -32,8 +37,15 @@ export fn dress(outfit: Outfit, stand: Turntable) -> Twirler {
 
 // A change of color alone leaves the cloth moving as it was.
 export fn Twirler.change_into(edit self, outfit: Outfit, stand: Turntable) {
+  claim @outfit == outfit
+
   if outfit == @outfit { return }
-  if outfit.cut != @outfit.cut { @cloth = Cloth(outfit.cut, stand) }
+  if outfit.cut != @outfit.cut {
+    @cloth = Cloth(outfit.cut, stand)
+    @record.forget_best()
+    @record.observe(@cloth, stand)
+  }
+
   @skirt_texture = texture_of(@cloth, outfit.cut.trim, outfit.coloring)
   @outfit = outfit
 }

@@ -1,6 +1,8 @@
 // Watches a skirt, names what it's doing, and remembers its best.
+import ../rules/cut { Cut }
 import ../rules/grid { columns }
 import ./cloth { Cloth }
+import ./flare { is_allowed, never_wider_than_pattern_allows }
 import ./form { Point }
 import ./measure { Reading }
 import ./pose { Pose }
@@ -23,9 +25,18 @@ fn manner_of(reading: Reading, limit: F64) -> Manner {
 // A pose, as its widest row and a few lines from the waist to the hem.
 pub data Outline { rim: List<Point> = [], ribs: List<List<Point>> = [] }
 
+pub spec fn Outline.is_allowed_by(self, cut: Cut) -> Bool {
+  @rim.all(point => is_allowed(cut, point))
+    and every rib in @ribs { rib.all(point => is_allowed(cut, point)) }
+}
+
 const rib_count = 24
 
-fn outline_of(pose: Pose) -> Outline {
+fn outline_of(cloth: Cloth) -> Outline {
+  claim result.is_allowed_by(cloth.cut)
+
+  proof never_wider_than_pattern_allows(cloth)
+  pose = cloth.pose
   ribs = List.filled_by(rib_count, rib => {
     List.filled_by(pose.hem_row(), step => pose.at(waist_row + step, rib * columns / rib_count))
   })
@@ -46,16 +57,22 @@ pub type Record {
 
 pub fn Record.new() -> Record { Record {} }
 
-pub fn Record.forget_best(edit self) { (@report.best, @outline) = (none, Outline {}) }
+pub fn Record.forget_best(edit self) {
+  claim @outline.rim.is_empty() and @outline.ribs.is_empty()
+
+  (@report.best, @outline) = (none, Outline {})
+}
 
 pub fn Record.observe(edit self, cloth: Cloth, stand: Turntable) {
+  claim if (old @outline).is_allowed_by(cloth.cut) { @outline.is_allowed_by(cloth.cut) }
+
   reading = measure.read(cloth)
   limit = 2.0 * (cloth.rows.map(row => row.reach).max() else panic("a skirt has rows"))
   (@report.manner, @report.width) = (manner_of(reading, limit), reading.width)
   if cloth.is_still_a_guess() or (stand.is_still() and @report.best is none) { return }
 
   best = @report.best else Best {}
-  if reading.width > best.width { @outline = outline_of(cloth.pose) }
+  if reading.width > best.width { @outline = outline_of(cloth) }
   @report.best = Best {
     width: max(best.width, reading.width),
     lift: max(best.lift, reading.lift),

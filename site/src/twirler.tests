@@ -1,0 +1,53 @@
+import ./physics/turntable { Drive }
+import ./rules/outfit { Coloring }
+import ./rules/pattern { draft }
+import ./rules/presets { Preset }
+import ./rules/reach { widest_mm }
+import ./rules/samples { AnyCut }
+
+fn Twirler.run(edit self, edit stand: Turntable, drive: Drive, ticks: Size) {
+  stand.drive = drive
+  var motion = List<Turntable>()
+  for _ in 0..ticks {
+    stand.advance()
+    motion.push(stand)
+  }
+
+  @follow(motion)
+}
+
+// In slow motion on a fast screen, a frame can come before the next tick does.
+test "a narrower cut doesn't show the last one's width, even before it has moved" {
+  var stand = Turntable {}, twirler = dress(Preset.swing.outfit(), stand)
+  twirler.run(edit stand, :motor(10.0), 3000)
+  expect twirler.report().width > 1.2
+
+  // Tango's hem is 184 cm round.
+  twirler.change_into(Preset.tango.outfit(), stand)
+  expect 0.3 < twirler.report().width < 0.59
+  expect twirler.report().best is none and twirler.outline().rim.is_empty()
+}
+
+type Step = spin(i8) | stop | recut(AnyCut) | recolor(Coloring) | clear
+type Steps = List<Step> where it.size <= 6
+
+test "whatever is done to a skirt, its figures stay within what its pattern allows" (
+  preset: Preset,
+  steps: Steps,
+) {
+  set_time_limit(120s)
+  var outfit = preset.outfit(), stand = Turntable {}, twirler = dress(outfit, stand)
+  for step in steps {
+    match step {
+      :spin(speed) => twirler.run(edit stand, :flick(4.0 * F64(speed)), 300)
+      :stop => twirler.run(edit stand, :brake, 100)
+      :recut(sample) => outfit.cut = sample.cut()
+      :recolor(coloring) => outfit.coloring = coloring
+      :clear => twirler.forget_best()
+    }
+
+    twirler.change_into(outfit, stand)
+    limit = F64(widest_mm(draft(outfit.cut))) / 1000.0 + 1e-9
+    expect twirler.report().width <= limit and (twirler.report().best?.width else 0.0) <= limit
+  }
+}
