@@ -72,6 +72,31 @@ test "a new color keeps the outlines, but a new cut clears both" {
   expect figures(tab, ".limit") == [83, 165]
 }
 
+test "a skirt that comes back on the stage clears both outlines" {
+  set_time_limit(120s)
+  tab = open_still()
+  for label in ["Show both", "Flick"] { tab.click(label) }
+  wait(500ms)
+  tab.click("Stop dead")
+  wait(300ms)
+  expect figures(tab, ".widest").size == 1
+  tab.click("Show both")
+  wait(200ms)
+  expect text_of(tab, ".widest") == "– | –"
+}
+
+test "the same cut on both forms gives the same figures" {
+  set_time_limit(120s)
+  tiered = "4-cotton-lace-jade-solid-rectangle.30.200-rectangle.40.250"
+  tab = open_still("/?left={tiered}&right={tiered}")
+  tab.type("Turns a minute", "120")
+  wait(2s)
+
+  // The hem is five times the 67.2 cm waist, so it's 107 cm across.
+  expect figures(tab, ".limit") == [107, 107] and figures(tab, ".widest") == [107, 107]
+  expect figures(tab, ".now")[0] == figures(tab, ".now")[1]
+}
+
 test "a narrow skirt is ringed by its wider rival's outline, in the rival's color" {
   set_time_limit(120s)
   tab = open_still()

@@ -47,6 +47,12 @@ pub fn Tiers.room_for(self, index: Size) -> Int {
 // Replaces a tier, and shortens the new one if the skirt would otherwise be too long.
 pub fn Tiers.set(edit self, index: Size, tier: Tier) {
   require index < @list.size
+  claim never panics
+  claim @list.size == old @list.size
+  claim every other, was in old @list { other == index or @list[other] == was }
+  claim @list[index].shape == tier.shape and @list[index].fullness == tier.fullness
+  claim @list[index] == tier
+    or (@list[index].depth_cm < tier.depth_cm and @length_cm() == max_length_cm)
 
   depth_cm = min(tier.depth_cm, @room_for(index))
   @list[index] = Tier { ..tier, depth_cm }
@@ -54,6 +60,7 @@ pub fn Tiers.set(edit self, index: Size, tier: Tier) {
 
 // Adds a gathered ruffle at the hem. If there's no room for it, the deepest tier gives some up.
 pub fn Tiers.add_ruffle(edit self) {
+  claim never panics
   claim @list.size == min(old @list.size + 1, max_tiers)
 
   if @list.size == max_tiers { return }
@@ -81,5 +88,12 @@ fn Tiers.deepest(self) -> Size {
 
 // The only tier can't be removed.
 pub fn Tiers.remove(edit self, index: Size) {
+  claim never panics
+  claim if old @list.size > 1 and index < old @list.size {
+    @list == (old @list)[..index] + (old @list)[index + 1..]
+  } else {
+    @list == old @list
+  }
+
   if @list.size > 1 and index < @list.size { _ = @list.remove(index) }
 }
