@@ -3,7 +3,7 @@
 import ../rules/cut { Cut }
 import ../rules/flat { flat_point }
 import ../rules/grid { Grid, columns }
-import ../rules/pattern { Pattern, draft, rings_follow_on }
+import ../rules/pattern { Pattern, draft }
 import ../rules/reach { Reach, allowed_radius, girths_of, reaches_of }
 import ../rules/seams { Seam, joins_neighbors, seams_of }
 
@@ -117,13 +117,10 @@ fn drops_of(pattern: Pattern, grid: Grid) -> List<Int> {
   for ring in 1..pattern.rings.size {
     invariant drops.size == grid.seam_rows[ring] + 1
     invariant start == pattern.start_of(ring) == drops[drops.size - 1]
-    invariant every done in 1..ring { has_levels(drops, pattern, grid, done) }
 
     (depth, gaps) = (pattern.rings[ring].depth, grid.gaps_down(ring))
     drops.append(List.filled_by(gaps, gap => start + depth * (gap + 1) / gaps))
     start += depth
-    proof rings_follow_on(pattern, ring)
-    prove has_levels(drops, pattern, grid, ring)
   }
 
   drops

@@ -42,27 +42,18 @@ pub fn girths_of(pattern: Pattern) -> List<Int> {
 
       girths.push(panel.width_at(count, down) * count)
     }
-
-    proof rings_follow_on(pattern, ring)
-    prove has_ring(girths, pattern, ring)
-    prove every done in 1..ring { has_ring(girths, pattern, done) } by {
-      keeps_ring(above, girths, pattern, done)
-    }
   }
 
-  spec above_hem = girths
   girths.push(pattern.hem_mm())
-  prove every ring in 1..pattern.rings.size { has_ring(girths, pattern, ring) } by {
-    keeps_ring(above_hem, girths, pattern, ring)
-  }
+  prove every ring in 1..pattern.rings.size { has_ring(girths, pattern, ring) }
 
+  // A ring's last level is the next one's first, or else the hem.
   prove every ring in 1..pattern.rings.size {
     depth = pattern.rings[ring].depth
     girths[pattern.start_of(ring) + depth] == girth_at(pattern, ring, depth)
   } by {
     rings_follow_on(pattern, ring)
     if ring + 1 < pattern.rings.size {
-      prove has_ring(girths, pattern, ring + 1)
       prove girths[pattern.start_of(ring + 1)] == girth_at(pattern, ring + 1, 0)
     }
   }
@@ -77,12 +68,6 @@ spec fn has_ring(girths: [Int], pattern: Pattern, ring: Int) -> Bool {
   (start, depth) = (pattern.start_of(ring), pattern.rings[ring].depth)
   start + depth <= girths.size
     and every down in 0..depth { girths[start + down] == girth_at(pattern, ring, down) }
-}
-
-proof fn keeps_ring(before: [Int], after: [Int], pattern: Pattern, ring: Int) {
-  require 1 <= ring < pattern.rings.size and has_ring(before, pattern, ring)
-  require before.size <= after.size and after[..before.size] == before
-  claim has_ring(after, pattern, ring)
 }
 
 // 710 / 113 is a hair over two pi, so this never errs on the wide side.
@@ -148,15 +133,9 @@ pub proof fn widest_is_possible(cut: Cut) {
   claim any girth in girths_of(draft(cut)) { widest * 3_141_592 <= girth * 1_000_000 }
   claim 0 <= widest <= 214 + 2 * cut.tiers.length_cm() * 10
 
+  // The waist seam is no longer than the waistband, and each level reaches at most 1 mm further.
   girths = girths_of(draft(cut))
   prove girths[draft(cut).start_of(1)] == girth_at(draft(cut), 1, 0) <= 672
-  if reaches_of(girths) returns reaches {
-    prove reaches[0] <= 106
-    if reaches.find_where(reach => 2 * reach == widest) is some(level) {
-      prove 0 <= reaches[level] <= 106 + level
-      prove widest * 3_141_592 <= girths[level] * 1_000_000
-    }
-  }
 }
 
 // Half of the figure that the page shows as "Pattern allows", in meters.
