@@ -28,6 +28,7 @@ pub fn Pose.new(rows: [Row]) -> Pose {
 // Puts a knot as near to `wanted` as the pattern allows.
 pub fn Pose.place(edit self, knot: Size, wanted: Point) {
   claim identical(@reaches, old @reaches)
+  claim if is_within(@reaches[knot], wanted.x, wanted.z) { identical(@points[knot], wanted) }
 
   (x, z) = hold_within(@reaches[knot], wanted.x, wanted.z)
   @points[knot] = vec3(x, wanted.y, z)
