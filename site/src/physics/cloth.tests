@@ -249,3 +249,12 @@ fn crests_with(trim: Trim) -> Int {
 test "horsehair holds the hem in fewer waves" {
   expect crests_with(:horsehair) < crests_with(:plain)
 }
+
+test "two circles of chiffon flare into traveling waves, and don't stay wound on the form" {
+  set_time_limit(120s)
+  var rig = spinning(cut_of([tier(:double_circle, 70)], fabric: :chiffon))
+
+  // The pattern allows 161 cm.
+  expect rig.reading().width > 1.1
+  for _ in 0..10 { expect rig.wave_step(8.0) < 0 }
+}
