@@ -203,12 +203,16 @@ test "a gathered seam that's spun open is as long as its shorter edge, in even s
   }
 }
 
-test "cuts that are chosen at random survive it too" {
-  set_time_limit(120s)
-  var dice = random.new(each(0..24))
+// With a `least_fullness` of 100, no tier is a band that holds in the one above.
+pub fn random_cut(seed: Int, least_fullness: Int = 40) -> Cut {
+  var dice = random.new(seed)
   tiers = List.filled_by(
     1 + dice.below(4),
-    _ => tier(Shape.all[dice.below(6)], 8 + dice.below(45), 40 + dice.below(211)),
+    _ => tier(
+      Shape.all[dice.below(6)],
+      8 + dice.below(45),
+      least_fullness + dice.below(251 - least_fullness),
+    ),
   )
   sample = AnyCut {
     first: tiers[0],
@@ -218,7 +222,19 @@ test "cuts that are chosen at random survive it too" {
     trim: Trim.all[dice.below(5)],
   }
 
-  expect_to_survive(sample.cut())
+  sample.cut()
+}
+
+test "cuts that are chosen at random survive it too" {
+  set_time_limit(120s)
+  expect_to_survive(random_cut(each(0..24)))
+}
+
+// The air holds back plain chiffon more than anything else.
+test "at top speed, even the lightest skirt opens most of the way that its pattern allows" {
+  set_time_limit(120s)
+  cut = Cut { ..random_cut(each(0..12), least_fullness: 100), fabric: :chiffon, trim: :plain }
+  expect spinning(cut, 12.0).reading().width > 0.6 * F64(widest_mm(draft(cut))) / 1000.0
 }
 
 // How many columns the hem's waves move along the cloth in a fifth of a second.
