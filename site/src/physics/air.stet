@@ -1,4 +1,5 @@
 // The air is why a fabric's weight matters. Without it, chiffon would fly just as denim does.
+import math { tau }
 import ../rules/grid { columns, knot_at }
 import ./form { Point, forward_at }
 import ./pose { Pose }
@@ -17,7 +18,7 @@ const least_wind = 0.5
 pub fn drag(edit velocities: [Point], pose: Pose, rows: [Row], seconds: F64) {
   for row in waist_row + 1..rows.size {
     air_spin = swirl * spin_of(pose.row(row), velocities[row * columns..(row + 1) * columns])
-    exposure = seconds * rows[row].area / rows[row].mass
+    exposure = seconds * share_exposed(pose.row(row), rows[row]) * rows[row].area / rows[row].mass
     for column, point in pose.row(row) {
       edit velocity = velocities[knot_at(row, column)]
       wind = forward_at(point) * air_spin - velocity
@@ -27,6 +28,12 @@ pub fn drag(edit velocities: [Point], pose: Pose, rows: [Row], seconds: F64) {
       velocity += wind * share_lost(edge_drag * exposure, wind.length_squared().sqrt())
     }
   }
+}
+
+// Folds shelter each other, so the air meets only as much of a row as would go once round it.
+fn share_exposed(points: [Point], row: Row) -> F64 {
+  radius = math.sum_of(points, point => point.xz().length_squared().sqrt()) / F64(columns)
+  min(tau * radius / (F64(columns) * row.pitch), 1.0)
 }
 
 // This stays under 1, so that drag can stop light cloth but never throw it back.
