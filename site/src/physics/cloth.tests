@@ -191,6 +191,24 @@ test "so do the cuts that strain a seam hardest, with heavy flounces on narrow o
   )
 }
 
+// A hand reverses the stand much harder than the motor does. This looks at every tick.
+fn expect_to_survive_wrenching(cut: Cut, ticks_each_way: Size) {
+  var rig = rig_for(cut)
+  seams = stitches_of(cut)
+  for way in [1.0, -1.0, 1.0, -1.0, 1.0, -1.0] {
+    for _ in 0..ticks_each_way {
+      rig.run(:hand(rig.stand.angle + 9.0 * way), tick)
+      for seam in seams { rig.cloth.expect_to_hold(seam) }
+    }
+  }
+}
+
+test "a seam holds when a hand wrenches a hem of coins to and fro" {
+  set_time_limit(120s)
+  cut = cut_of([tier(:trumpet, 60, 40), tier(:double_circle, 8, 250)], 4, :chiffon, :coins)
+  expect_to_survive_wrenching(cut, 420)
+}
+
 test "a gathered seam that's spun open is as long as its shorter edge, in even stitches" {
   set_time_limit(120s)
 
