@@ -111,10 +111,8 @@ fn Cloth.span_of(self, thread: Thread) -> F64 {
   (@pose.points[thread.to] - @pose.points[thread.from]).length()
 }
 
-// The legs and the limit on flare move a knot after its seam is drawn tight. In the tick when a hem
-// slams into one, that can add a few millimeters to an upright stitch, which may have only 26.
 fn Cloth.expect_to_hold(self, seam: [Thread]) {
-  (most_in_all, most_for_one) = if seam[0].grain == :weft { (1.06, 1.12) } else { (1.12, 1.25) }
+  (most_in_all, most_for_one) = if seam[0].grain == :weft { (1.06, 1.07) } else { (1.12, 1.13) }
   expect seam.sum(stitch => @span_of(stitch)) / seam.sum(stitch => stitch.length) < most_in_all
   for stitch in seam { expect @span_of(stitch) / stitch.length < most_for_one }
 }
@@ -169,26 +167,29 @@ test "so does every costume" {
   expect_to_survive(Preset.all[each(0..Preset.all.size)].outfit().cut)
 }
 
-test "so do the cuts that strain a seam hardest, with heavy flounces on narrow or shallow tiers" {
-  set_time_limit(120s)
+// These have heavy flounces on narrow or shallow tiers.
+fn hardest_on_seams() -> List<Cut> {
   fullest = tier(:double_circle, 23, 250)
-  expect_to_survive(
-    each(
-      cut_of([tier(:rectangle, 20, 40), tier(:double_circle, 75, 250)], 16, :chiffon, :coins),
-      cut_of([tier(:rectangle, 50, 40), tier(:double_circle, 45, 250)], 16, :denim),
-      cut_of([tier(:rectangle, 26, 40), fullest, fullest, fullest], 16, :chiffon, :coins),
-      cut_of([tier(:trumpet, 50, 40), tier(:circle, 8, 250)], 4, :satin, :coins),
-      cut_of(
-        [
-          tier(:double_circle, 8, 92), tier(:rectangle, 8, 192), tier(:double_circle, 69, 250),
-          tier(:double_circle, 9, 250),
-        ],
-        4,
-        :taffeta,
-        :coins,
-      ),
-    )
-  )
+  [
+    cut_of([tier(:rectangle, 20, 40), tier(:double_circle, 75, 250)], 16, :chiffon, :coins),
+    cut_of([tier(:rectangle, 50, 40), tier(:double_circle, 45, 250)], 16, :denim),
+    cut_of([tier(:rectangle, 26, 40), fullest, fullest, fullest], 16, :chiffon, :coins),
+    cut_of([tier(:trumpet, 50, 40), tier(:circle, 8, 250)], 4, :satin, :coins),
+    cut_of(
+      [
+        tier(:double_circle, 8, 92), tier(:rectangle, 8, 192), tier(:double_circle, 69, 250),
+        tier(:double_circle, 9, 250),
+      ],
+      4,
+      :taffeta,
+      :coins,
+    ),
+  ]
+}
+
+test "so do the cuts that strain a seam hardest" {
+  set_time_limit(120s)
+  expect_to_survive(hardest_on_seams()[each(0..5)])
 }
 
 // A hand reverses the stand much harder than the motor does. This looks at every tick.
@@ -207,6 +208,13 @@ test "a seam holds when a hand wrenches a hem of coins to and fro" {
   set_time_limit(120s)
   cut = cut_of([tier(:trumpet, 60, 40), tier(:double_circle, 8, 250)], 4, :chiffon, :coins)
   expect_to_survive_wrenching(cut, 420)
+}
+
+test "so does every seam of the hardest cuts and of random ones, each at its own rhythm" {
+  set_time_limit(120s)
+  cuts = hardest_on_seams() + List.filled_by(5, seed => Cut { ..random_cut(seed), trim: :coins })
+  index = each(0..cuts.size)
+  expect_to_survive_wrenching(cuts[index], 780 - 60 * index)
 }
 
 test "a gathered seam that's spun open is as long as its shorter edge, in even stitches" {
