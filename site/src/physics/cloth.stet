@@ -17,6 +17,9 @@ import ./weave { Row, are_limited, first_hanging, sew }
 // Drag and friction change slowly, so they're worked out only once in this many ticks.
 const ticks_per_drag = 4
 
+// This keeps a tick short. Any strain that's left over waits for the next.
+const max_landings = 7
+
 // Cloth this near to the axis is lying on the form, or on folds that are.
 const contact_radius = 0.17
 
@@ -100,8 +103,16 @@ pub fn Cloth.advance(edit self, stand: Turntable) {
 
   for link in @links { link.enforce(edit @targets) }
   @warp.enforce(edit @targets)
-  @stitching.draw_tight(edit @targets, edit @warp)
-  @land(turn)
+  @velocities.fill(Point.zero())
+
+  // Landing against the legs or the limit on flare can pull a seam long again.
+  for _ in 0..max_landings {
+    @stitching.draw_tight(edit @targets, edit @warp)
+    @land(turn)
+    if not @stitching.is_strained(@pose.points) { break }
+    for knot, point in @pose.points { @targets[knot] = point }
+  }
+
   @ticks += 1
 }
 
@@ -113,12 +124,13 @@ fn Cloth.fly_freely(edit self, turn: Turn) {
   }
 }
 
-// Moves each knot as near to its target as the form and the pattern let it get.
+// Moves each knot as near to its target as the form and the pattern let it get, and adds the
+// move to its velocity.
 fn Cloth.land(edit self, turn: Turn) {
   for knot, target in @targets {
     before = copy @pose.points[knot]
     @pose.place(knot, pushed_out(target, turn) else target)
-    @velocities[knot] = (@pose.points[knot] - before) * (1.0 / tick)
+    @velocities[knot] += (@pose.points[knot] - before) * (1.0 / tick)
   }
 }
 

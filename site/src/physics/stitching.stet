@@ -10,6 +10,10 @@ import ./weave { Thread, Weave, first_hanging }
 const level_give = 1.04
 const upright_give = 1.08
 
+// Beyond these, a stitch is strained enough to be worth drawing tight again in the same tick.
+const level_strain = 1.06
+const upright_strain = 1.12
+
 // These keep a tick short. Any stretch that's left over waits for the next.
 const max_passes = 40
 const max_retries = 6
@@ -58,6 +62,13 @@ fn Stitching.draw_rings_tight(self, edit points: [Point]) {
       for stitch in ring { stitch.enforce(edit points) }
     }
   }
+}
+
+pub fn Stitching.is_strained(self, points: [Point]) -> Bool {
+  @uprights.any(it => not spans(points[it.from], points[it.to], upright_strain * it.length))
+    or @rings.any(ring => {
+      ring.any(it => not spans(points[it.from], points[it.to], level_strain * it.longest))
+    })
 }
 
 fn spans(from: Point, to: Point, length: F64) -> Bool {
