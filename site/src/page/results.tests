@@ -97,6 +97,18 @@ test "the same cut on both forms gives the same figures" {
   expect figures(tab, ".now")[0] == figures(tab, ".now")[1]
 }
 
+test "a skirt that's chosen in mid-spin is measured over the same spin as its rival" {
+  set_time_limit(120s)
+  tab = open_still()
+  tab.click("Right skirt")
+  tab.type("Turns a minute", "60")
+  wait(2s)
+  for label in ["Keep spinning", "Swing"] { tab.click(label) }
+  wait(3s)
+  widest = figures(tab, ".widest")
+  expect widest[0] == widest[1]
+}
+
 test "a narrow skirt is ringed by its wider rival's outline, in the rival's color" {
   set_time_limit(120s)
   tab = open_still()
