@@ -1,0 +1,41 @@
+import ../physics/turntable { Drive }
+import ../rules/outfit { Coloring }
+import ../rules/presets { Preset }
+
+fn run(edit stand: Turntable, drive: Drive, ticks: Size) -> List<Turntable> {
+  stand.drive = drive
+  List.filled_by(ticks, _ => {
+    stand.advance()
+    copy stand
+  })
+}
+
+type Step = spin(i8) | stop | wear(is_left: Bool, preset: Preset) | recolor(Coloring) | clear
+type Steps = List<Step> where it.size <= 4
+
+test "whatever each form wore before, the same cut on both gives the same figures and outline" (
+  before: Steps,
+  after: i8,
+) {
+  set_time_limit(120s)
+  var outfits: List<Outfit> = [Preset.tango.outfit(), Preset.lyrical.outfit()]
+  var stand = Turntable { speed: 6.0 }, troupe = Troupe(), clearings = 0
+  _ = troupe.update(outfits, clearings, stand)
+  for step in before {
+    match step {
+      :spin(speed) => troupe.follow(run(edit stand, :flick(F64(speed)), 100))
+      :stop => troupe.follow(run(edit stand, :brake, 100))
+      :wear(is_left, preset) => outfits[if is_left { 0 } else { 1 }] = preset.outfit()
+      :recolor(coloring) => outfits[0].coloring = coloring
+      :clear => clearings += 1
+    }
+
+    _ = troupe.update(outfits, clearings, stand)
+  }
+
+  outfits[1].cut = outfits[0].cut
+  _ = troupe.update(outfits, clearings, stand)
+  troupe.follow(run(edit stand, :flick(F64(after)), 100))
+  expect troupe.twirlers[0].report() == troupe.twirlers[1].report()
+  expect troupe.twirlers[0].outline() == troupe.twirlers[1].outline()
+}
