@@ -11,6 +11,7 @@ import ./picture/skirt { surface_of }
 import ./picture/surface { raster_for }
 import ./picture/textile { finish_of, texture_of }
 import ./picture/texture { Texture }
+import ./rules/cut { Cut }
 import ./rules/outfit { Outfit }
 
 const ticks_per_look = 10
@@ -19,7 +20,7 @@ pub unique type Twirler {
   outfit: Outfit,
   cloth: Cloth,
   angle: F64,
-  record: Record = Record(),
+  record: Record,
   skirt_texture: Texture,
   form_texture: Texture,
 }
@@ -30,9 +31,16 @@ pub unique type Twirler {
 export fn dress(outfit: Outfit, stand: Turntable) -> Twirler {
   claim result.outfit == outfit
 
-  cloth = Cloth(outfit.cut, stand)
+  (cloth, record) = sew_afresh(outfit.cut, stand)
   skirt_texture = texture_of(cloth, outfit.cut.trim, outfit.coloring)
-  Twirler { outfit, cloth, angle: stand.angle, skirt_texture, form_texture: mannequin.covering() }
+  Twirler {
+    outfit,
+    cloth,
+    angle: stand.angle,
+    record,
+    skirt_texture,
+    form_texture: mannequin.covering(),
+  }
 }
 
 // A change of color alone leaves the cloth moving as it was.
@@ -40,14 +48,23 @@ export fn Twirler.change_into(edit self, outfit: Outfit, stand: Turntable) {
   claim @outfit == outfit
 
   if outfit == @outfit { return }
-  if outfit.cut != @outfit.cut {
-    @cloth = Cloth(outfit.cut, stand)
-    @record.forget_best()
-    @record.observe(@cloth, stand)
-  }
-
+  if outfit.cut != @outfit.cut { (@cloth, @record) = sew_afresh(outfit.cut, stand) }
   @skirt_texture = texture_of(@cloth, outfit.cut.trim, outfit.coloring)
   @outfit = outfit
+}
+
+// Puts the skirt on again, as if it were new.
+export fn Twirler.start_over(edit self, stand: Turntable) {
+  (@cloth, @record) = sew_afresh(@outfit.cut, stand)
+}
+
+fn sew_afresh(cut: Cut, stand: Turntable) -> (Cloth, Record) {
+  claim result.0.cut == cut and result.1.outline.is_allowed_by(cut)
+
+  cloth = Cloth(cut, stand)
+  var record = Record()
+  record.observe(cloth, stand)
+  (cloth, record)
 }
 
 // `motion` has the stand after each tick.
