@@ -40,6 +40,16 @@ test "a skirt wraps and then hangs after a stop, and its widest outline stays" {
   expect outline_width.is_near(best.width, 1e-9)
 }
 
+test "a skirt that was trailing when the stand stopped isn't said to have wound on that far" {
+  var rig = rig_for(Preset.lyrical.outfit().cut), record = Record()
+  record.watch(edit rig, :flick(10.0), 5)
+
+  // The hem is a quarter of a turn behind, and the air stops it 0.7 radians after it catches up.
+  expect rig.reading().twist < -1.5
+  record.watch(edit rig, :brake, 30)
+  expect (record.report.best?.wind else 0.0) < 0.9
+}
+
 test "a skirt that's sewn in mid-spin sets no record until it has found its own shape" {
   stand = Turntable { speed: 8.0 }
   var rig = Rig { cloth: Cloth(Preset.lyrical.outfit().cut, stand), stand }, record = Record()
