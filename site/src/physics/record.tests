@@ -1,5 +1,5 @@
 import ../rules/presets { Preset }
-import ./cloth { Rig, rig_for }
+import ./cloth { Rig, random_cut, rig_for }
 import ./turntable { Drive }
 
 // Returns every width that it saw.
@@ -48,6 +48,21 @@ test "a skirt that was trailing when the stand stopped isn't said to have wound 
   expect rig.reading().twist < -1.5
   record.watch(edit rig, :brake, 30)
   expect (record.report.best?.wind else 0.0) < 0.9
+}
+
+test "a skirt winds on as far as its hem gets past its waist, the way that it was spun" {
+  set_time_limit(120s)
+  seed = each(0..12)
+  way = if seed % 2 == 0 { 1.0 } else { -1.0 }
+  var rig = rig_for(random_cut(seed)), record = Record(), furthest = 0.0
+  record.watch(edit rig, :flick(10.0 * way), 2 + 2 * seed)
+  for _ in 0..120 {
+    rig.run(:brake, 1.0 / 60.0)
+    record.observe(rig.cloth, rig.stand)
+    if rig.stand.is_still() { furthest = max(furthest, way * rig.reading().twist) }
+  }
+
+  expect (record.report.best?.wind else 0.0).is_near(furthest, 0.02)
 }
 
 test "a skirt that's sewn in mid-spin sets no record until it has found its own shape" {
