@@ -44,7 +44,7 @@ fn outline_of(cloth: Cloth) -> Outline {
   Outline { rim: measure.widest_row(pose), ribs }
 }
 
-// `wind` is the furthest that the hem has twisted while the stand was still.
+// `wind` is the furthest that the hem has run on past the waist while the stand was still.
 pub data Best { width: F64 = 0.0, lift: F64 = 0.0, wind: F64 = 0.0 }
 
 // `best` is none until the stand has turned.
@@ -53,6 +53,7 @@ pub data Report { manner: Manner = :hanging, width: F64 = 0.0, best: Best? = non
 pub type Record {
   pub readonly report: Report = Report {},
   pub readonly outline: Outline = Outline {},
+  still_twist: F64? = none,  // The twist at the last look, unless the stand was turning.
 }
 
 pub fn Record.new() -> Record { Record {} }
@@ -69,6 +70,11 @@ pub fn Record.observe(edit self, cloth: Cloth, stand: Turntable) {
   reading = measure.read(cloth)
   limit = 2.0 * (cloth.rows.map(row => row.reach).max() else panic("a skirt has rows"))
   (@report.manner, @report.width) = (manner_of(reading, limit), reading.width)
+
+  // A hem that was trailing when the stand stopped has to catch up before it winds on.
+  twist = reading.twist.abs()
+  is_winding = stand.is_still() and @still_twist is some(before) and twist > before
+  @still_twist = if stand.is_still() { twist } else { none }
   if cloth.is_still_a_guess() or (stand.is_still() and @report.best is none) { return }
 
   best = @report.best else Best {}
@@ -76,6 +82,6 @@ pub fn Record.observe(edit self, cloth: Cloth, stand: Turntable) {
   @report.best = Best {
     width: max(best.width, reading.width),
     lift: max(best.lift, reading.lift),
-    wind: if stand.is_still() { max(best.wind, reading.twist.abs()) } else { best.wind },
+    wind: if is_winding { max(best.wind, twist) } else { best.wind },
   }
 }
