@@ -72,3 +72,20 @@ test "a skirt that's shown alone has the table to itself" {
     and text_of(tab, ".pattern h3") == "Ballroom"
   expect tab.is_visible("9.7 m")
 }
+
+// Turns the stand by about a degree, once the skirts have come to rest.
+fn nudge(tab: BrowserTab) {
+  wait(4s)
+  tab.point_at(css("canvas"), 400.0, 200.0)
+  tab.pointer_down()
+  tab.point_at(css("canvas"), 402.0, 200.0)
+  wait(1s)
+  tab.pointer_up()
+}
+
+test "a stiff hem that only stands out from the legs isn't said to have risen" {
+  set_time_limit(120s)
+  tab = open_still()
+  nudge(tab)
+  expect line(tab, "Hem rose by") == ["0 cm", "0 cm"]
+}
