@@ -68,11 +68,10 @@ fn measures_of_cut(cut: Cut) -> List<(Text, Text)> {
   ]
 }
 
-fn measures_of_twirl(cut: Cut, best: Best?) -> List<(Text, Text)> {
-  skirt_length = F64(cut.tiers.length_cm()) / 100.0
+fn measures_of_twirl(best: Best?) -> List<(Text, Text)> {
   [
     ("Widest flare", best.map(it => measured(it.width)) else "–"),
-    ("Hem rose by", best.map(it => measured(it.lift * skirt_length)) else "–"),
+    ("Highest hem, from the turntable", best.map(it => measured(it.height)) else "–"),
     ("Wound on after a stop", best.map(it => "{it.wind.to_degrees().to_fixed(0)}°") else "–"),
   ]
 }
@@ -91,7 +90,7 @@ task follow_results {
 view Comparison() {
   live of_cuts = wardrobe.shown.map(outfit => measures_of_cut(outfit.cut))
   live sides = List.filled_by(@of_cuts.size, place => {
-    @of_cuts[place] + measures_of_twirl(wardrobe.shown[place].cut, @bests.get(place) else none)
+    @of_cuts[place] + measures_of_twirl(@bests.get(place) else none)
   })
 
   live lines = List.filled_by(@sides[0].size, line => Line {

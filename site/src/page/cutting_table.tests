@@ -54,9 +54,10 @@ test "the table reports a twirl" {
   wait(2s)
   expect line(tab, "Wound on after a stop") == ["0°", "0°"]
 
-  // Tango opens only to a steep cone, while Ballroom's 72 cm fly nearly level.
-  rise = line(tab, "Hem rose by").map(number_in)
-  expect rise[0] < 15 and 50 < rise[1] < 80
+  // The waist is 108 cm up. Tango's 70 cm open only to a steep cone, while Ballroom's 72 cm fly
+  // nearly level.
+  heights = line(tab, "Highest hem, from the turntable").map(number_in)
+  expect 38 < heights[0] < 53 and 86 < heights[1] < 116
   tab.click("Stop dead")
   wait(1s)
   expect line(tab, "Widest flare") == tab.texts(css(".widest"))
@@ -83,9 +84,11 @@ fn nudge(tab: BrowserTab) {
   tab.pointer_up()
 }
 
-test "a stiff hem that only stands out from the legs isn't said to have risen" {
+test "a hem that has hardly moved is reported at the height where it hangs" {
   set_time_limit(120s)
   tab = open_still()
   nudge(tab)
-  expect line(tab, "Hem rose by") == ["0 cm", "0 cm"]
+
+  // From 108 cm up, Swing's 62 cm lose 1 to the hips, and Ballroom's 72 lose 8 to its horsehair.
+  expect line(tab, "Highest hem, from the turntable") == ["47 cm", "44 cm"]
 }

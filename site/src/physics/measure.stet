@@ -2,13 +2,14 @@
 import math { pi, tau }
 import ../rules/grid { columns }
 import ./cloth { Cloth }
-import ./form { Point }
+import ./form { Point, floor_height }
 import ./pose { Pose }
 import ./weave { waist_row }
 
 pub data Reading {
   width: F64,     // The mean diameter of the widest row, in meters.
-  lift: F64,      // How far the hem has risen, as a share of the skirt's length.
+  height: F64,    // The hem's mean height above the turntable, in meters.
+  lift: F64,      // How far the hem is above hanging dead straight, as a share of the length.
   twist: F64,     // How far the hem is ahead of the waist, in radians.
   waviness: F64,  // How much longer the hem is than the circle that it goes round, as a share.
   speed: F64,     // The hem's mean speed, in meters a second.
@@ -18,9 +19,11 @@ pub fn read(cloth: Cloth) -> Reading {
   pose = cloth.pose
   last = pose.hem_row()
   hem = pose.row(last)
+  above_waist = mean(hem, point => point.y)
   Reading {
     width: 2.0 * mean_radius(widest_row(pose)),
-    lift: 1.0 + mean(hem, point => point.y) / cloth.rows[last].drop,
+    height: above_waist - floor_height,
+    lift: 1.0 + above_waist / cloth.rows[last].drop,
     twist: twist_of(pose),
     waviness: length_round(hem) / (tau * mean_radius(hem)) - 1.0,
     speed: mean(cloth.velocities[last * columns..], velocity => velocity.length()),

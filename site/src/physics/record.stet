@@ -45,7 +45,7 @@ fn outline_of(cloth: Cloth) -> Outline {
 }
 
 // `wind` is the furthest that the hem has run on past the waist while the stand was still.
-pub data Best { width: F64 = 0.0, lift: F64 = 0.0, wind: F64 = 0.0 }
+pub data Best { width: F64 = 0.0, height: F64 = 0.0, wind: F64 = 0.0 }
 
 // `best` is none until the stand has turned.
 pub data Report { manner: Manner = :hanging, width: F64 = 0.0, best: Best? = none }
@@ -81,7 +81,7 @@ pub fn Record.observe(edit self, cloth: Cloth, stand: Turntable) {
   if reading.width > best.width { @outline = outline_of(cloth) }
   @report.best = Best {
     width: max(best.width, reading.width),
-    lift: max(best.lift, reading.lift),
+    height: max(best.height, reading.height),
     wind: if is_winding { max(best.wind, twist) } else { best.wind },
   }
 }

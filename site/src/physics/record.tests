@@ -65,6 +65,18 @@ test "a skirt winds on as far as its hem gets past its waist, the way that it wa
   expect (record.report.best?.wind else 0.0).is_near(furthest, 0.02)
 }
 
+test "any hem's best height is the highest that its knots have been, on average" {
+  set_time_limit(120s)
+  var rig = rig_for(random_cut(each(0..6))), record = Record(), highest = 0.0
+  for step in 0..20 {
+    record.watch(edit rig, if step < 12 { :motor(9.0) } else { :brake }, 1)
+    points = rig.cloth.pose.points
+    highest = max(highest, 1.08 + points[points.size - 96..].sum(point => point.y) / 96.0)
+  }
+
+  expect (record.report.best?.height else 0.0).is_near(highest, 1e-9)
+}
+
 test "a skirt that's sewn in mid-spin sets no record until it has found its own shape" {
   stand = Turntable { speed: 8.0 }
   var rig = Rig { cloth: Cloth(Preset.lyrical.outfit().cut, stand), stand }, record = Record()
