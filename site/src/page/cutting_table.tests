@@ -92,3 +92,12 @@ test "a hem that has hardly moved is reported at the height where it hangs" {
   // From 108 cm up, Swing's 62 cm lose 1 to the hips, and Ballroom's 72 lose 8 to its horsehair.
   expect line(tab, "Highest hem, from the turntable") == ["47 cm", "44 cm"]
 }
+
+test "a new cut isn't shown with the last one's widest flare" {
+  set_time_limit(120s)
+  tab = open_still()
+  tab.type("Turns a minute", "120")
+  wait(1400ms)
+  tab.click("Tango")
+  expect line(tab, "Widest flare") == ["–", "–"]
+}
