@@ -1,3 +1,4 @@
+import sim { always }
 import test_tabs { BrowserTab, css, wait }
 import ./visit { number_in, open_still, text_of }
 
@@ -107,6 +108,34 @@ test "a skirt that's chosen in mid-spin is measured over the same spin as its ri
   wait(3s)
   widest = figures(tab, ".widest")
   expect widest[0] == widest[1]
+}
+
+fn are_widths_allowed(tab: BrowserTab) -> Bool {
+  limits = figures(tab, ".limit")
+  [".now", ".widest", "tbody tr:nth-child(5) td:not(:first-child)"].all(selector => {
+    widths = tab.texts(css(selector)).map(text => if text == "–" { 0 } else { number_in(text) })
+    widths.size == limits.size
+      and List.filled_by(limits.size, at => limits[at] - widths[at]).all(spare => spare >= 0)
+  })
+}
+
+test "no width on the page is ever over its skirt's limit, however the skirts are changed" {
+  set_time_limit(120s)
+  tab = open_still()
+  tab.type("Turns a minute", "120")
+  always(
+    () => are_widths_allowed(tab),
+    () => {
+      for label in [
+        "Dirndl", "Show both", "Right skirt", "Left skirt", "Dervish", "Gore for tier 1",
+      ] {
+        wait(1400ms)
+        tab.click(label)
+      }
+
+      wait(400ms)
+    },
+  )
 }
 
 test "a narrow skirt is ringed by its wider rival's outline, in the rival's color" {
