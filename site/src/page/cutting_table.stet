@@ -77,12 +77,13 @@ fn measures_of_twirl(best: Best?) -> List<(Text, Text)> {
 }
 
 // The table catches up a few times a second, since redrawing it for each frame slows the twirl.
-var bests: List<Best?> = []
+var last_read = results.latest
+live bests = @last_read.reports_on(wardrobe.shown).map(report => report.best)
 
 task follow_results {
   loop {
-    await until @bests != results.bests
-    @bests = results.bests
+    await until @last_read != results.latest
+    @last_read = results.latest
     await sleep(300ms)
   }
 }

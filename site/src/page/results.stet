@@ -1,15 +1,28 @@
 // What the stage has measured, for the rest of the page to show.
 import ../physics/record { Report }
+import ../rules/cut { Cut }
+import ../rules/outfit { Outfit }
+import ./wardrobe
 
-// There's one for each skirt that's shown, from left to right.
-pub var reports: List<Report> = []
+// Reports come a little after a change, so they can be read only for the cuts that they're about.
+pub type Measured { cuts: List<Cut> = [], reports: List<Report> = [] }
+
+pub fn Measured.reports_on(self, outfits: [Outfit]) -> List<Report> {
+  if outfits.map(outfit => outfit.cut) == @cuts { @reports } else { [] }
+}
+
+pub var latest = Measured {}
+
+// There's one for each skirt that's shown, from left to right, or none until they're measured.
+pub live reports = @latest.reports_on(wardrobe.shown)
 
 // The stage clears the outlines whenever this changes.
 pub var clearings = 0
 
-pub live bests = @reports.map(report => report.best)
 pub live has_outlines = @reports.any(report => report.best is not none)
 
-pub fn publish(take latest: List<Report>) { @reports = latest }
+pub fn publish(outfits: [Outfit], take fresh: List<Report>) {
+  @latest = Measured { cuts: outfits.map(outfit => outfit.cut), reports: fresh }
+}
 
 pub fn clear() { @clearings += 1 }

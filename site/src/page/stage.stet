@@ -69,7 +69,7 @@ fn perform(canvas: HTMLCanvasElement) {
     is_moving = not pace.is_resting()
     if is_moving {
       troupe.follow(motion)
-      results.publish(troupe.twirlers.map(twirler => twirler.report()))
+      results.publish(troupe.outfits, troupe.twirlers.map(twirler => twirler.report()))
     }
 
     pace.count_frame(seconds, F64(motion.size) * tick)
