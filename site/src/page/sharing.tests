@@ -34,3 +34,42 @@ test "a damaged link says so, and keeps the skirt that can be read" {
   expect text_of(tab, ".pattern h3") == "Tango | Ballroom"
   expect tab.is_visible("The link’s right skirt couldn’t be read, so here is Ballroom.")
 }
+
+test "a reload straight after a change keeps it" {
+  set_time_limit(120s)
+  tab = open_still()
+  tab.click("Kathak")
+  tab.reload()
+  expect text_of(tab, ".pattern h3") == "Kathak | Ballroom"
+}
+
+test "a cut can be had back after a costume has been watched for longer than Undo lasts" {
+  set_time_limit(120s)
+  tab = open_still()
+  tab.type("Length of tier 1", "33")
+  tab.click("Tango")
+  wait(11s)
+  expect not tab.is_visible("Undo")
+  tab.back()
+  expect tab.value("Length of tier 1") == "33"
+}
+
+test "Undo doesn't lose the work that was done since the costume was chosen" {
+  set_time_limit(120s)
+  tab = open_still()
+  tab.type("Length of tier 1", "33")
+  tab.click("Tango")
+  tab.type("Length of tier 1", "44")
+  tab.click("Undo")
+  expect tab.value("Length of tier 1") == "33"
+  tab.back()
+  expect tab.value("Length of tier 1") == "44"
+}
+
+test "a damaged link stays in the address, so that it can be mended" {
+  set_time_limit(120s)
+  damaged = "/?left=6-satin-plain-jade-solid-gore.70.100."
+  tab = open_still(damaged)
+  wait(1s)
+  expect tab.address() == damaged
+}
