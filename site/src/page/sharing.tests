@@ -1,4 +1,6 @@
-import test_tabs { wait }
+import test_tabs { BrowserTab, css, wait }
+import ../rules/outfit { Dye }
+import ../rules/presets { Preset }
 import ./visit { hue_at, open_still, text_of }
 
 with test_tabs
@@ -72,4 +74,38 @@ test "a damaged link stays in the address, so that it can be mended" {
   tab = open_still(damaged)
   wait(1s)
   expect tab.address() == damaged
+}
+
+test "whichever button replaces part of a design, Back brings all of it back, and Forward the rest" {
+  set_time_limit(120s)
+
+  // This skirt is full length, so a new tier shortens another. The right one is only recolored.
+  tab = open_still(
+    "/?left=6-denim-lace-ivory-bands-gore.60.135-circle.35.80&right=6-satin-plain-ivory-dots-gore.70.100"
+  )
+  costumes = Preset.all.map(preset => "{preset.label}")
+  for (skirt, labels) in [
+    ("Left skirt", costumes + ["Add a tier", "Remove tier 1", "Remove tier 2"]),
+    ("Right skirt", costumes[..2] + ["Tango"]),
+  ] {
+    tab.click(skirt)
+    for label in labels {
+      before = design_in(tab)
+      tab.click(label)
+      after = design_in(tab)
+      expect after != before
+      tab.back()
+      expect design_in(tab) == before
+      tab.forward()
+      expect design_in(tab) == after
+      tab.back()
+    }
+  }
+}
+
+// Every setting that the workroom shows.
+fn design_in(tab: BrowserTab) -> List<Text> {
+  chosen = tab.texts(css(".workroom [aria-pressed=true], .slider span"))
+  dyes = Dye.all.filter(dye => tab.attribute(dye.label, "aria-pressed") == "true")
+  chosen + dyes.map(dye => "{dye.name}")
 }
