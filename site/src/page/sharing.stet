@@ -1,4 +1,4 @@
-// Keeps both outfits in the page's address, so that a reload or a link brings them back.
+// Copies a link to both outfits, and says when one that was followed is damaged.
 import browser
 import icons { Icon }
 import router
@@ -14,23 +14,12 @@ task report_damage {
   }
 }
 
-// Browsers limit how often an address may change, so this waits for a slider to pause.
-task follow_outfits {
-  restart on wardrobe.outfits
-
-  await sleep(300ms)
-  write_address()
-}
-
-fn write_address() {
-  router.replace("?left={link.write(wardrobe.outfits[0])}&right={link.write(wardrobe.outfits[1])}")
-}
-
 action copy_link() {
   skip if running
 
-  write_address()
-  if await Clipboard.write(window.location.href) {
+  // The address names no skirts until one has been changed.
+  router.replace(wardrobe.address_with(wardrobe.selected, wardrobe.outfit))
+  if await Clipboard.write("{window.origin}{router.url}") {
     toasts.show("A link to both skirts has been copied.", kind: :success)
   } else {
     toasts.show("This browser wouldn’t copy it, but the link is in the address bar.")

@@ -92,6 +92,7 @@ test "whichever button replaces part of a design, Back brings all of it back, an
     for label in labels {
       before = design_in(tab)
       tab.click(label)
+      if tab.is_visible("Undo") { tab.click("Dismiss") }
       after = design_in(tab)
       expect after != before
       tab.back()

@@ -1,4 +1,5 @@
-// The two outfits, and which of them is being worked on.
+// The two outfits, and which of them is being worked on. The outfits are kept only in the page's
+// address, so a reload, a link and Back all bring them back.
 import router
 import widgets/toasts
 import ../rules/cut { Fabric, PanelCount, Trim }
@@ -12,17 +13,15 @@ pub table Lane | label: Str | usual: Preset {
   right        | "Right"    | :ballroom
 }
 
-pub var outfits: List<Outfit> = Lane.all.map(first_outfit)
 pub var selected = Lane.left
 pub var is_comparing = true
+
+pub live outfits: List<Outfit> =
+  Lane.all.map(lane => link.parse(router.query(lane.name) else "") else lane.usual.outfit())
 
 pub live lanes: List<Lane> = Lane.all.filter(lane => @is_comparing or lane == @selected)
 pub live shown: List<Outfit> = @lanes.map(lane => @outfits[Int(lane)])
 pub live outfit = @outfits[Int(@selected)]
-
-fn first_outfit(lane: Lane) -> Outfit {
-  link.parse(router.query(lane.name) else "") else lane.usual.outfit()
-}
 
 pub fn name_in(lane: Lane) -> Text { preset_with(@outfits[Int(lane)].cut)?.label else "Your cut" }
 
@@ -30,29 +29,50 @@ pub fn select(lane: Lane) { @selected = lane }
 
 pub fn compare(is_on: Bool) { @is_comparing = is_on }
 
+// The address of the page with `worn` on one form, and the other as it is.
+pub fn address_with(lane: Lane, worn: Outfit) -> Href {
+  var both = copy @outfits
+  both[Int(lane)] = worn
+  "?left={link.write(both[0])}&right={link.write(both[1])}"
+}
+
+// Changes one setting, which its own control can change back.
+fn adjust(change: fn(edit Outfit)) {
+  var adjusted = copy @outfit
+  change(edit adjusted)
+  router.replace(address_with(@selected, adjusted))
+}
+
+// Changes several settings at once, so it's a step that the browser's Back undoes.
+fn remake(lane: Lane, change: fn(edit Outfit)) {
+  var remade = copy @outfits[Int(lane)]
+  change(edit remade)
+  if remade != @outfits[Int(lane)] { router.step(address_with(lane, remade)) }
+}
+
 pub action wear(preset: Preset) {
   overlap if running
 
-  (index, replaced) = (Int(@selected), copy @outfit)
-  @outfits[index] = preset.outfit()
+  (lane, replaced) = (@selected, copy @outfit)
+  remake(lane, worn => worn = preset.outfit())
   if preset_with(replaced.cut) is not none { return }
   if await toasts.show_with_button("{preset.label} has replaced your cut.", "Undo") {
-    @outfits[index] = replaced
+    remake(lane, worn => worn = replaced)
   }
 }
 
-pub fn set_tier(index: Size, tier: Tier) { @outfits[Int(@selected)].cut.tiers.set(index, tier) }
+pub fn add_tier() { remake(@selected, worn => worn.cut.tiers.add_ruffle()) }
 
-pub fn add_tier() { @outfits[Int(@selected)].cut.tiers.add_ruffle() }
+pub fn remove_tier(index: Size) { remake(@selected, worn => worn.cut.tiers.remove(index)) }
 
-pub fn remove_tier(index: Size) { @outfits[Int(@selected)].cut.tiers.remove(index) }
+pub fn set_tier(index: Size, tier: Tier) { adjust(worn => worn.cut.tiers.set(index, tier)) }
 
-pub fn set_panels(panels: PanelCount) { @outfits[Int(@selected)].cut.panels = panels }
+pub fn set_panels(panels: PanelCount) { adjust(worn => worn.cut.panels = panels) }
 
-pub fn set_fabric(fabric: Fabric) { @outfits[Int(@selected)].cut.fabric = fabric }
+pub fn set_fabric(fabric: Fabric) { adjust(worn => worn.cut.fabric = fabric) }
 
-pub fn set_trim(trim: Trim) { @outfits[Int(@selected)].cut.trim = trim }
+pub fn set_trim(trim: Trim) { adjust(worn => worn.cut.trim = trim) }
 
-pub fn set_dye(dye: Dye) { @outfits[Int(@selected)].coloring.dye = dye }
+pub fn set_dye(dye: Dye) { adjust(worn => worn.coloring.dye = dye) }
 
-pub fn set_print(print: Print) { @outfits[Int(@selected)].coloring.print = print }
+pub fn set_print(print: Print) { adjust(worn => worn.coloring.print = print) }

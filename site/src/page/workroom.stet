@@ -51,6 +51,7 @@ view Presets() {
         </button>
       }
     </div>
+    <p class="note">"Your browser’s Back button brings back what a costume replaced."</p>
   </section>
 }
 
