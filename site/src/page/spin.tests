@@ -89,3 +89,25 @@ test "a finger that scrolls past the stage doesn't stop the motor" {
   wait(1s)
   expect visit.rpm(tab) == 70
 }
+
+test "the keyboard alone can spin the stand the other way, as a swipe can" {
+  set_time_limit(120s)
+  tab = open_still()
+  tab.press_in("Reverse", "enter")
+  wait(500ms)
+  expect -10.0 < @stand.speed < -9.0
+}
+
+test "Reverse turns back any spin, and leaves a motor running at its speed" {
+  set_time_limit(120s)
+  tab = open_still()
+  (start, is_motor) = each(("Flick", false), ("Keep spinning", true))
+  tab.press_in(start, "enter")
+  for way in [-1.0, 1.0] {
+    wait(500ms)
+    tab.press_in("Reverse", "enter")
+    wait(1s)
+    expect @stand.speed * way > 7.0 and @is_motor_on == is_motor
+    if is_motor { expect visit.rpm(tab) == 70 }
+  }
+}
