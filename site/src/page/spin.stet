@@ -39,9 +39,16 @@ fn drive(how: Drive) {
   @stand.drive = how
 }
 
+// Which way the stand is going, as 1 or -1. One that's nearly still counts as going forward.
+fn way() -> F64 {
+  if @stand.speed < -0.5 { -1.0 } else { 1.0 }
+}
+
 // A flick adds to whatever spin there is already.
-pub fn flick() {
-  drive(:flick(@stand.speed + if @stand.speed < -0.5 { -flick_speed } else { flick_speed }))
+pub fn flick() { drive(:flick(@stand.speed + way() * flick_speed)) }
+
+pub fn turn_back() {
+  drive(if @stand.drive is :motor(speed) { :motor(-speed) } else { :flick(-way() * flick_speed) })
 }
 
 pub fn stop_dead() { drive(:brake) }
@@ -52,8 +59,7 @@ pub fn toggle_motor() {
 
 pub fn run_motor(turns_a_minute: Int) {
   @motor_rpm = turns_a_minute
-  speed = F64(turns_a_minute) * tau / 60.0
-  drive(:motor(if @stand.speed < -0.5 { -speed } else { speed }))
+  drive(:motor(way() * F64(turns_a_minute) * tau / 60.0))
 }
 
 pub fn toggle_slow_motion() { @is_slow = not @is_slow }

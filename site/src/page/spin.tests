@@ -1,5 +1,5 @@
 import test_tabs { BrowserTab, css, wait }
-import ./visit { open_still }
+import ./visit { hue_at, open_still }
 
 with test_tabs
 
@@ -92,10 +92,12 @@ test "a finger that scrolls past the stage doesn't stop the motor" {
 
 test "the keyboard alone can spin the stand the other way, as a swipe can" {
   set_time_limit(120s)
-  tab = open_still()
-  tab.press_in("Reverse", "enter")
-  wait(500ms)
-  expect -10.0 < @stand.speed < -9.0
+
+  // A green panel and a yellow one meet at the front, and the turn brings one of them round.
+  tab = open_still("/?left=4-denim-plain-jade-spokes-gore.70.100")
+  (button, hue) = each(("Flick", "red"), ("Reverse", "green"))
+  tab.press_in(button, "enter")
+  expect hue_at(tab, 0.25) == hue
 }
 
 test "Reverse turns back any spin, and leaves a motor running at its speed" {
@@ -103,11 +105,15 @@ test "Reverse turns back any spin, and leaves a motor running at its speed" {
   tab = open_still()
   (start, is_motor) = each(("Flick", false), ("Keep spinning", true))
   tab.press_in(start, "enter")
-  for way in [-1.0, 1.0] {
-    wait(500ms)
+  wait(500ms)
+  for _ in 0..2 {
     tab.press_in("Reverse", "enter")
-    wait(1s)
-    expect @stand.speed * way > 7.0 and @is_motor_on == is_motor
-    if is_motor { expect visit.rpm(tab) == 70 }
+    speeds = List.filled_by(11, _ => {
+      wait(100ms)
+      visit.rpm(tab)
+    })
+
+    expect speeds.any(speed => speed < 20)
+    expect if is_motor { speeds[10] == 70 } else { 80 < speeds[10] < 96 }
   }
 }
