@@ -18,7 +18,7 @@ import ./weave { Row, are_limited, first_hanging, sew }
 const ticks_per_drag = 4
 
 // This keeps a tick short. Any strain that's left over waits for the next.
-const max_landings = 7
+const max_landings = 16
 
 // Cloth this near to the axis is lying on the form, or on folds that are.
 const contact_radius = 0.17

@@ -206,8 +206,11 @@ fn expect_to_survive_wrenching(cut: Cut, ticks_each_way: Size) {
 
 test "a seam holds when a hand wrenches a hem of coins to and fro" {
   set_time_limit(120s)
-  cut = cut_of([tier(:trumpet, 60, 40), tier(:double_circle, 8, 250)], 4, :chiffon, :coins)
-  expect_to_survive_wrenching(cut, 420)
+  (cut, ticks) = each(
+    (cut_of([tier(:trumpet, 60, 40), tier(:double_circle, 8, 250)], 4, :chiffon, :coins), 420),
+    (random_cut(285), 900),
+  )
+  expect_to_survive_wrenching(cut, ticks)
 }
 
 test "so does every seam of the hardest cuts and of random ones, each at its own rhythm" {
