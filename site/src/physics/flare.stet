@@ -10,9 +10,11 @@ import ./cloth { Cloth }
 import ./form { Point }
 import ./weave { level_of }
 
-// Whether a point is within the "Pattern allows" figure of a cut.
+// Whether a point is within the "Pattern allows" figure of a cut. This doesn't use `is_within`, so
+// that a slip in the check that the code makes can't change what's claimed.
 pub spec fn is_allowed(cut: Cut, point: Point) -> Bool {
-  is_within(allowed_radius(draft(cut)), point.x, point.z)
+  radius = allowed_radius(draft(cut))
+  point.x * point.x + point.z * point.z <= radius * radius
 }
 
 pub proof fn never_wider_than_pattern_allows(cloth: Cloth) {

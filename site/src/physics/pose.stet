@@ -28,6 +28,8 @@ pub fn Pose.new(rows: [Row]) -> Pose {
 // Puts a knot as near to `wanted` as the pattern allows.
 pub fn Pose.place(edit self, knot: Size, wanted: Point) {
   claim identical(@reaches, old @reaches)
+  claim every other, was in old @points { other == knot or identical(@points[other], was) }
+  claim identical(@points[knot].y, wanted.y)
   claim if is_within(@reaches[knot], wanted.x, wanted.z) { identical(@points[knot], wanted) }
 
   (x, z) = hold_within(@reaches[knot], wanted.x, wanted.z)

@@ -67,6 +67,13 @@ pub fn Record.forget_best(edit self) {
 pub fn Record.observe(edit self, cloth: Cloth, stand: Turntable) {
   claim if (old @outline).is_allowed_by(cloth.cut) { @outline.is_allowed_by(cloth.cut) }
 
+  // An outline stays in the air until the skirt is wider still.
+  claim if old @report.best is some(best) and @report.width <= best.width {
+    identical(@outline, old @outline)
+  }
+
+  claim if not (stand.is_still() or cloth.is_still_a_guess()) { @report.best is not none }
+
   reading = measure.read(cloth)
   limit = 2.0 * (cloth.rows.map(row => row.reach).max() else panic("a skirt has rows"))
   (@report.manner, @report.width) = (manner_of(reading, limit), reading.width)

@@ -63,6 +63,15 @@ pub fn Tiers.add_ruffle(edit self) {
   claim never panics
   claim @list.size == min(old @list.size + 1, max_tiers)
 
+  // The tiers that were there stay as they were, but for any length that the new one needs.
+  claim every index, was in old @list {
+    now = @list[index]
+    now.shape == was.shape
+      and now.fullness == was.fullness
+      and (now.depth_cm == was.depth_cm
+        or (now.depth_cm < was.depth_cm and @length_cm() == max_length_cm))
+  }
+
   if @list.size == max_tiers { return }
   ruffle = Tier { shape: :rectangle, depth_cm: 18, fullness: 160 }
   excess = @length_cm() + ruffle.depth_cm - max_length_cm
