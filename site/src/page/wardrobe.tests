@@ -1,4 +1,4 @@
-import test_tabs
+import test_tabs { BrowserTab, css }
 import ./visit { hue_at, open_still }
 
 with test_tabs
@@ -24,4 +24,37 @@ test "the skirt that's being worked on can have the stage to itself" {
   expect hue_at(tab, 0.5) == "green"
   tab.click("Show both")
   expect [hue_at(tab, 0.25), hue_at(tab, 0.75)] == ["red", "green"]
+}
+
+// The names under the forms, which have to be those over the pieces and the table's columns too.
+fn names_on(tab: BrowserTab) -> List<Text> {
+  manners = tab.texts(css(".caption em"))
+  headings = tab.texts(css(".caption h2"))
+  names = List.filled_by(headings.size, place => headings[place].replace(" {manners[place]}", ""))
+  expect tab.texts(css(".pattern h3")) == names
+  expect tab.texts(css("thead th:not(:first-child)")) == names
+  names
+}
+
+test "a cut that isn't a costume is called what its tab is, even alone on the stage" {
+  set_time_limit(120s)
+  tab = open_still(
+    "/?left=12-cotton-plain-jade-solid-circle.60.100&right=12-cotton-plain-jade-solid-rectangle.30.250"
+  )
+  expect names_on(tab) == ["Left skirt", "Right skirt"]
+  expect names_on(tab) == tab.texts(css("[role=tab]"))
+  for label in ["Right skirt", "Show both"] { tab.click(label) }
+  expect names_on(tab) == ["Right skirt"]
+}
+
+test "a costume keeps its name, and says which side it's on if both forms wear it" {
+  set_time_limit(120s)
+  tab = open_still()
+  expect names_on(tab) == ["Swing", "Ballroom"]
+  for label in ["Right skirt", "Swing", "Jade"] { tab.click(label) }
+  expect names_on(tab) == ["Swing (left)", "Swing (right)"]
+  tab.click("Show both")
+  expect names_on(tab) == ["Swing (right)"]
+  for label in ["Show both", "Velvet 300 g/m²"] { tab.click(label) }
+  expect names_on(tab) == ["Swing", "Right skirt"]
 }
