@@ -4,6 +4,7 @@ import router
 import widgets/toasts
 import ../rules/cut { Fabric, PanelCount, Trim }
 import ../rules/link
+import ../rules/names { names_of }
 import ../rules/outfit { Dye, Outfit, Print }
 import ../rules/presets { Preset, preset_with }
 import ../rules/tiers { Tier }
@@ -23,7 +24,7 @@ pub live lanes: List<Lane> = Lane.all.filter(lane => @is_comparing or lane == @s
 pub live shown: List<Outfit> = @lanes.map(lane => @outfits[Int(lane)])
 pub live outfit = @outfits[Int(@selected)]
 
-pub fn name_in(lane: Lane) -> Text { preset_with(@outfits[Int(lane)].cut)?.label else "Your cut" }
+pub fn name_in(lane: Lane) -> Text { names_of(@outfits[0].cut, @outfits[1].cut)[Int(lane)] }
 
 pub fn select(lane: Lane) { @selected = lane }
 
