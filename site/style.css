@@ -87,13 +87,18 @@ hgroup p { color: var(--faint) }
 .legend { position: absolute; inset: auto 1rem 0.2rem; text-align: center; pointer-events: none }
 
 .captions { display: grid; grid-auto-flow: column; grid-auto-columns: 1fr; justify-items: center }
-.caption { width: min(19rem, 88%); padding-top: 0.4rem; text-align: center }
+.caption { container-type: inline-size; width: min(19rem, 88%); padding-top: 0.4rem; text-align: center }
 .caption h2 { font-size: 1.45rem; white-space: nowrap }
 .caption em { color: color-mix(in srgb, var(--dye) 60%, white) }
 .caption dl { display: grid; grid-template-columns: repeat(3, 1fr); gap: 0 }
 .caption dl div { display: block }
 .caption dt { color: var(--faint); font-size: 0.75rem; font-weight: 400 }
 .caption dd { margin: 0; font-variant-numeric: tabular-nums }
+
+/* A long name leaves no room for the manner. Wrapping would make the page jump as that changed. */
+@container (width < 18rem) {
+  .caption em { display: block }
+}
 
 /* The whole bar is what the pattern allows. The widest flare and the present one lie on it. */
 .gauge { display: grid; justify-items: center; margin: 0.4rem 0; border-radius: 3px; background: var(--line) }

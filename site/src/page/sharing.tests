@@ -16,7 +16,7 @@ test "a link has both skirts, even if it's copied straight after a change" {
   tab.close()
 
   friend = open_still("/?{query}")
-  expect text_of(friend, ".pattern h3") == "Tango | Your cut"
+  expect text_of(friend, ".pattern h3") == "Tango | Right skirt"
   expect text_of(friend, ".limit") == "59 cm | 101 cm"  // Tango has a 184 cm hem.
   expect hue_at(friend, 0.25) == "blue"
 }

@@ -7,5 +7,10 @@ pub fn names_of(left: Cut, right: Cut) -> List<Text> {
   // A dancer can always tell which skirt is meant.
   claim result.size == 2 and result[0] != result[1]
 
-  [preset_with(left)?.label else "Your cut", preset_with(right)?.label else "Your cut"]
+  (on_left, on_right) = (preset_with(left), preset_with(right))
+  if on_left is some(costume) and on_right == costume {
+    return ["{costume.label} (left)", "{costume.label} (right)"]
+  }
+
+  [on_left?.label else "Left skirt", on_right?.label else "Right skirt"]
 }
