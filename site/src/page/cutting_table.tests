@@ -30,6 +30,23 @@ test "every piece is laid out, at its own size" {
   expect (strip.width / quarter.width).is_near(1029.0 / 1094.0, 0.005)
 }
 
+test "a piece's top and bottom are given to the millimeter, so the tops add up to the waist" {
+  set_time_limit(120s)
+  tab = open_still()
+  expect tab.texts(css(".pattern p")) == [
+    "Cut 4: 62 cm long, 16.8 cm along the top, 114.2 cm along the bottom",
+    "Cut 8: 72 cm long, 8.4 cm along the top, 121.5 cm along the bottom",
+  ]
+
+  tab.visit(
+    "/?left=12-cotton-plain-jade-solid-circle.60.100&right=12-cotton-plain-jade-solid-rectangle.30.250"
+  )
+  expect tab.texts(css(".pattern p")) == [
+    "Cut 12: 60 cm long, 5.6 cm along the top, 37.1 cm along the bottom",
+    "Cut 12: 30 cm long, 14.0 cm along the top, 14.0 cm along the bottom",
+  ]
+}
+
 test "the table adds up each skirt's cloth, weight, hem and seams" {
   set_time_limit(120s)
   tab = open_still()
