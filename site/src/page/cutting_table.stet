@@ -3,12 +3,12 @@ import fields
 import extra/data_table
 import ../physics/record { Best }
 import ../rules/cut { Cut }
-import ../rules/pattern { Panel, Pattern, draft, grams }
+import ../rules/pattern { Pattern, draft, grams }
 import ../rules/seams { seams_of }
 import ./piece { Piece, width_mm }
 import ./results
 import ./wardrobe { Lane }
-import ./wording { centimeters, length, measured }
+import ./wording { instruction, length, measured }
 
 pub view CuttingTable() {
   <section class="cutting-table">
@@ -47,11 +47,6 @@ view Pieces(lane: Lane) {
       </div>
     }
   </div>
-}
-
-fn instruction(panel: Panel, pattern: Pattern) -> Text {
-  (top, bottom) = (centimeters(panel.top), centimeters(panel.bottom(pattern.count)))
-  "Cut {pattern.count}: {centimeters(panel.depth)} long, {top} along the top, {bottom} along the bottom"
 }
 
 data Line { measure: Text, first: Text, second: Text }

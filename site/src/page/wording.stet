@@ -1,6 +1,6 @@
 // Puts a pattern's numbers into words.
 import ../rules/cut { Cut }
-import ../rules/pattern { draft, top_wanted }
+import ../rules/pattern { Panel, Pattern, draft, top_wanted }
 
 pub fn centimeters(mm: Int) -> Text { "{(mm + 5) / 10} cm" }
 
@@ -8,6 +8,12 @@ pub fn measured(meters: F64) -> Text { centimeters((meters * 1000.0).to_int_clam
 
 pub fn length(mm: Int) -> Text {
   if mm < 3000 { centimeters(mm) } else { "{(F64(mm) / 1000.0).to_fixed(1)} m" }
+}
+
+// Says what to cut for one tier.
+pub fn instruction(panel: Panel, pattern: Pattern) -> Text {
+  (top, bottom) = (centimeters(panel.top), centimeters(panel.bottom(pattern.count)))
+  "Cut {pattern.count}: {centimeters(panel.depth)} long, {top} along the top, {bottom} along the bottom"
 }
 
 // Says what happens in the seam at the top of a tier.
