@@ -15,12 +15,12 @@ test "every piece is laid out, at its own size" {
   tab.click("Prairie")
   expect tab.count(css(".pattern.dye-cornflower .piece")) == 12
   expect tab.texts(css(".pattern.dye-cornflower p")) == [
-    "Cut 4: 22 cm long, 34 cm along the top, 34 cm along the bottom",
-    "Cut 4: 24 cm long, 59 cm along the top, 59 cm along the bottom",
-    "Cut 4: 26 cm long, 103 cm along the top, 103 cm along the bottom",
+    "Cut 4: 22 cm long, 33.6 cm along the top, 33.6 cm along the bottom",
+    "Cut 4: 24 cm long, 58.8 cm along the top, 58.8 cm along the bottom",
+    "Cut 4: 26 cm long, 102.9 cm along the top, 102.9 cm along the bottom",
   ]
   expect text_of(tab, ".pattern.dye-jade p")
-    == "Cut 8: 72 cm long, 8 cm along the top, 122 cm along the bottom"
+    == "Cut 8: 72 cm long, 8.4 cm along the top, 121.5 cm along the bottom"
 
   // Ballroom's pieces are quarter circles of radius 773 mm, so they're 1094 mm from corner to
   // corner.

@@ -4,15 +4,17 @@ import ../rules/pattern { Panel, Pattern, draft, top_wanted }
 
 pub fn centimeters(mm: Int) -> Text { "{(mm + 5) / 10} cm" }
 
+fn exact_centimeters(mm: Size) -> Text { "{mm / 10}.{mm % 10} cm" }
+
 pub fn measured(meters: F64) -> Text { centimeters((meters * 1000.0).to_int_clamped(0, 99_999)) }
 
 pub fn length(mm: Int) -> Text {
   if mm < 3000 { centimeters(mm) } else { "{(F64(mm) / 1000.0).to_fixed(1)} m" }
 }
 
-// Says what to cut for one tier.
+// Says what to cut for one tier. Any rounding of a top or a bottom would add up round the skirt.
 pub fn instruction(panel: Panel, pattern: Pattern) -> Text {
-  (top, bottom) = (centimeters(panel.top), centimeters(panel.bottom(pattern.count)))
+  (top, bottom) = (exact_centimeters(panel.top), exact_centimeters(panel.bottom(pattern.count)))
   "Cut {pattern.count}: {centimeters(panel.depth)} long, {top} along the top, {bottom} along the bottom"
 }
 
