@@ -9,6 +9,10 @@ fn line(tab: BrowserTab, measure: Str) -> List<Text> {
   cells[at + 1..at + 3]
 }
 
+fn degrees_wound(tab: BrowserTab) -> List<Int> {
+  line(tab, "Wound on after a stop").map(text => number_in(text.replace("°", "")))
+}
+
 test "every piece is laid out, at its own size" {
   set_time_limit(120s)
   tab = open_still()
@@ -69,7 +73,7 @@ test "the table reports a twirl" {
   tab.click("Tango")
   tab.click("Flick")
   wait(2s)
-  expect line(tab, "Wound on after a stop") == ["0°", "0°"]
+  expect line(tab, "Wound on after a stop") == ["–", "–"]
 
   // The waist is 108 cm up. Tango's 70 cm open only to a steep cone, while Ballroom's 72 cm fly
   // nearly level.
@@ -78,7 +82,40 @@ test "the table reports a twirl" {
   tab.click("Stop dead")
   wait(1s)
   expect line(tab, "Widest flare") == tab.texts(css(".widest"))
-  expect line(tab, "Wound on after a stop").all(text => 60 < number_in(text.replace("°", "")) < 360)
+  expect degrees_wound(tab).all(degrees => 60 < degrees < 360)
+}
+
+test "winding is reported from the first stop until the outlines are cleared, and Reverse is no stop" {
+  set_time_limit(240s)
+  tab = open_still()
+  for label in ["Keep spinning", "Reverse"] {
+    tab.click(label)
+    wait(3s)
+  }
+
+  expect not line(tab, "Widest flare").has("–")
+  expect line(tab, "Wound on after a stop") == ["–", "–"]
+  tab.click("Stop dead")
+  wait(4s)
+  wound = degrees_wound(tab)
+  expect wound.all(degrees => degrees > 150)
+  tab.click("Flick")
+  wait(1s)
+  expect degrees_wound(tab) == wound
+  tab.click("Clear outlines")
+  wait(1s)
+  expect not line(tab, "Widest flare").has("–")
+  expect line(tab, "Wound on after a stop") == ["–", "–"]
+}
+
+test "a stand that runs down by itself has stopped too, though it hardly winds a skirt" {
+  set_time_limit(240s)
+  tab = open_still()
+  tab.click("Flick")
+  wait(5s)
+  expect line(tab, "Wound on after a stop") == ["–", "–"]
+  wait(40s)
+  expect degrees_wound(tab).all(degrees => degrees < 10)
 }
 
 test "a skirt that's shown alone has the table to itself" {
