@@ -45,7 +45,7 @@ fn outline_of(cloth: Cloth) -> Outline {
 }
 
 // `wind` is the furthest that the hem has run on past the waist while the stand was still.
-pub data Best { width: F64 = 0.0, height: F64 = 0.0, wind: F64 = 0.0 }
+pub data Best { width: F64 = 0.0, height: F64 = 0.0, wind: F64? = none }
 
 // `best` is none until the stand has turned.
 pub data Report { manner: Manner = :hanging, width: F64 = 0.0, best: Best? = none }
@@ -59,7 +59,7 @@ pub type Record {
 pub fn Record.new() -> Record { Record {} }
 
 pub fn Record.forget_best(edit self) {
-  claim @outline.rim.is_empty() and @outline.ribs.is_empty()
+  claim @report.best is none and @outline.rim.is_empty() and @outline.ribs.is_empty()
 
   (@report.best, @outline) = (none, Outline {})
 }
@@ -73,6 +73,13 @@ pub fn Record.observe(edit self, cloth: Cloth, stand: Turntable) {
   }
 
   claim if not (stand.is_still() or cloth.is_still_a_guess()) { @report.best is not none }
+
+  // Winding is reported once a measured spin has come to rest, and nothing else changes it.
+  claim if stand.is_at_rest() and old @report.best is not none and not cloth.is_still_a_guess() {
+    @report.best?.wind is not none
+  } else {
+    identical(@report.best?.wind, old @report.best?.wind)
+  }
 
   reading = measure.read(cloth)
   limit = 2.0 * (cloth.rows.map(row => row.reach).max() else panic("a skirt has rows"))
@@ -89,6 +96,6 @@ pub fn Record.observe(edit self, cloth: Cloth, stand: Turntable) {
   @report.best = Best {
     width: max(best.width, reading.width),
     height: max(best.height, reading.height),
-    wind: if is_winding { max(best.wind, twist) } else { best.wind },
+    wind: max(best.wind else 0.0, if is_winding { twist } else { 0.0 }),
   }
 }

@@ -1,4 +1,5 @@
 import ../rules/presets { Preset }
+import ../rules/samples { cut_of, tier }
 import ./cloth { Rig, random_cut, rig_for }
 import ./turntable { Drive }
 
@@ -28,14 +29,14 @@ test "a skirt wraps and then hangs after a stop, and its widest outline stays" {
   expect record.report.best is none and record.outline.rim.is_empty()
 
   var widths = record.watch(edit rig, :motor(-8.0), 30)
-  expect record.report.best?.wind == 0.0
+  expect record.report.best is some(spun) and spun.wind is none
   widths += record.watch(edit rig, :brake, 7)
   expect record.report.manner == :wrapping
   widths += record.watch(edit rig, :brake, 50)
   expect record.report.manner == :hanging
 
   best = record.report.best else panic("it has been spun")
-  expect widths.max() == best.width and best.wind > 1.5
+  expect widths.max() == best.width and (best.wind else 0.0) > 1.5
   outline_width = 2.0 * record.outline.rim.sum(point => point.xz().length()) / 96.0
   expect outline_width.is_near(best.width, 1e-9)
 }
@@ -47,7 +48,7 @@ test "a skirt that was trailing when the stand stopped isn't said to have wound 
   // The hem is a quarter of a turn behind, and the air stops it 0.7 radians after it catches up.
   expect rig.reading().twist < -1.5
   record.watch(edit rig, :brake, 30)
-  expect (record.report.best?.wind else 0.0) < 0.9
+  expect record.report.best?.wind is some(wind) and wind < 0.9
 }
 
 test "a skirt winds on as far as its hem gets past its waist, the way that it was spun" {
@@ -62,7 +63,70 @@ test "a skirt winds on as far as its hem gets past its waist, the way that it wa
     if rig.stand.is_still() { furthest = max(furthest, way * rig.reading().twist) }
   }
 
-  expect (record.report.best?.wind else 0.0).is_near(furthest, 0.02)
+  expect record.report.best?.wind is some(wind) and wind.is_near(furthest, 0.02)
+}
+
+// Whether a stand would go on standing still, if it were left as it is.
+fn stays_still(take stand: Turntable) -> Bool {
+  for _ in 0..100 {
+    if not stand.is_still() { return false }
+    stand.advance()
+  }
+
+  true
+}
+
+type Step = flick(i8) | motor(i8) | drag(i8) | coast | brake | clear
+type Steps = List<(Step, u8)> where it.size <= 6
+
+test "however the stand is driven, winding is reported just when a measured spin has ended" (
+  steps: Steps,
+) {
+  set_time_limit(120s)
+  cloth = Cloth(cut_of([tier(:circle, 8)]))
+  var stand = Turntable {}, record = Record(), has_spun = false, has_stopped = false
+  for (step, ticks) in steps {
+    match step {
+      :flick(speed) => stand.drive = :flick(F64(speed) / 30.0)
+      :motor(speed) => stand.drive = :motor(F64(speed) / 30.0)
+      :drag(angle) => stand.drive = :hand(stand.angle + F64(angle) / 100.0)
+      :coast => stand.drive = :coast
+      :brake => stand.drive = :brake
+      :clear => {
+        record.forget_best()
+        (has_spun, has_stopped) = (false, false)
+      }
+    }
+
+    for _ in 0..=Int(ticks) {
+      stand.advance()
+      record.observe(cloth, stand)
+      has_spun = has_spun or not stand.is_still()
+      has_stopped = has_stopped or (has_spun and stays_still(stand))
+      expect (record.report.best?.wind is not none) == has_stopped
+    }
+  }
+}
+
+// In slow motion there are only a few ticks between looks, so several fall in the standstill.
+test "turning the stand back neither gives a figure for winding nor changes the last stop's" {
+  set_time_limit(120s)
+  back: Drive = each(Drive.motor(-8.0), Drive.flick(-10.0), Drive.hand(-100.0))
+  var rig = rig_for(Preset.swing.outfit().cut), record = Record()
+  if each(false, true) {
+    record.watch(edit rig, :motor(0.5), 2)
+    record.watch(edit rig, :brake, 10)
+    expect record.report.best?.wind is not none
+  }
+
+  before = copy record.report.best?.wind
+  record.watch(edit rig, :motor(8.0), 20)
+  while rig.stand.speed > -1.0 {
+    rig.run(back, 1.0 / 600.0)
+    record.observe(rig.cloth, rig.stand)
+  }
+
+  expect record.report.best?.wind == before
 }
 
 test "any hem's best height is the highest that its knots have been, on average" {

@@ -6,6 +6,8 @@ pub const tick = 1.0 / 600.0
 
 pub const top_speed = 2.0 * tau
 
+const still_speed = 0.05
+
 const motor_push = 16.0
 const hand_push = 120.0
 const brake_push = 90.0
@@ -19,23 +21,34 @@ pub type Drive =
 
 pub data Turntable { angle: F64 = 0.0, speed: F64 = 0.0, drive: Drive = :coast }
 
-pub fn Turntable.is_still(self) -> Bool { @speed.abs() < 0.05 }
+pub fn Turntable.is_still(self) -> Bool { @speed.abs() < still_speed }
+
+// A stand that's being turned back is still for a moment, but it isn't at rest.
+pub fn Turntable.is_at_rest(self) -> Bool { @is_still() and @wanted_speed().abs() < still_speed }
+
+fn Turntable.wanted_speed(self) -> F64 {
+  match @drive {
+    :coast | :brake => 0.0
+    :flick(speed) | :motor(speed) => speed
+    :hand(angle) => (angle - @angle) * 14.0
+  }
+}
 
 pub fn Turntable.advance(edit self) {
   match @drive {
-    :coast => @approach(0.0, 0.7 + 0.1 * @speed.abs())
-    :flick(speed) => if @approach(speed, 2.0 * motor_push) { @drive = :coast }
-    :motor(speed) => @approach(speed, motor_push)
-    :hand(angle) => @approach((angle - @angle) * 14.0, hand_push)
-    :brake => @approach(0.0, brake_push)
+    :coast => @approach(0.7 + 0.1 * @speed.abs())
+    :flick(_) => if @approach(2.0 * motor_push) { @drive = :coast }
+    :motor(_) => @approach(motor_push)
+    :hand(_) => @approach(hand_push)
+    :brake => @approach(brake_push)
   }
 
   @angle += @speed * tick
 }
 
 // Changes speed by as much as `push` allows in one tick, and says whether that was enough.
-fn Turntable.approach(edit self, speed: F64, push: F64) -> ignorable Bool {
-  wanted = speed.clamp(-top_speed, top_speed)
+fn Turntable.approach(edit self, push: F64) -> ignorable Bool {
+  wanted = @wanted_speed().clamp(-top_speed, top_speed)
   @speed = wanted.clamp(@speed - push * tick, @speed + push * tick)
   @speed == wanted
 }
