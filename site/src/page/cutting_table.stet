@@ -67,7 +67,10 @@ fn measures_of_twirl(best: Best?) -> List<(Text, Text)> {
   [
     ("Widest flare", best.map(it => measured(it.width)) else "–"),
     ("Highest hem, from the turntable", best.map(it => measured(it.height)) else "–"),
-    ("Wound on after a stop", (best?.wind).map(wind => "{wind.to_degrees().to_fixed(0)}°") else "–"),
+    (
+      "Wound on after a stop",
+      (best?.wind).map(wind => "{wind.to_degrees().to_fixed(0)}°") else "–",
+    ),
   ]
 }
 

@@ -44,7 +44,8 @@ fn outline_of(cloth: Cloth) -> Outline {
   Outline { rim: measure.widest_row(pose), ribs }
 }
 
-// `wind` is the furthest that the hem has run on past the waist while the stand was still.
+// `wind` is the furthest that the hem has run on past the waist while the stand was at rest.
+// It's none until the stand has stopped.
 pub data Best { width: F64 = 0.0, height: F64 = 0.0, wind: F64? = none }
 
 // `best` is none until the stand has turned.
@@ -53,7 +54,7 @@ pub data Report { manner: Manner = :hanging, width: F64 = 0.0, best: Best? = non
 pub type Record {
   pub readonly report: Report = Report {},
   pub readonly outline: Outline = Outline {},
-  still_twist: F64? = none,  // The twist at the last look, unless the stand was turning.
+  still_twist: F64? = none,  // The twist at the last look, if the stand was at rest.
 }
 
 pub fn Record.new() -> Record { Record {} }
@@ -87,8 +88,8 @@ pub fn Record.observe(edit self, cloth: Cloth, stand: Turntable) {
 
   // A hem that was trailing when the stand stopped has to catch up before it winds on.
   twist = reading.twist.abs()
-  is_winding = stand.is_still() and @still_twist is some(before) and twist > before
-  @still_twist = if stand.is_still() { twist } else { none }
+  wound = if @still_twist is some(before) and twist > before { twist } else { 0.0 }
+  @still_twist = if stand.is_at_rest() { twist } else { none }
   if cloth.is_still_a_guess() or (stand.is_still() and @report.best is none) { return }
 
   best = @report.best else Best {}
@@ -96,6 +97,6 @@ pub fn Record.observe(edit self, cloth: Cloth, stand: Turntable) {
   @report.best = Best {
     width: max(best.width, reading.width),
     height: max(best.height, reading.height),
-    wind: max(best.wind else 0.0, if is_winding { twist } else { 0.0 }),
+    wind: if stand.is_at_rest() { max(best.wind else 0.0, wound) } else { best.wind },
   }
 }
