@@ -1,3 +1,4 @@
+import sim { always }
 import test_tabs { BrowserTab, css, wait }
 import ./visit { open_still, rpm, text_of }
 
@@ -42,4 +43,30 @@ test "in a window of 1280 by 800, no button is alone on its row" {
   tab = open_still()
   tab.resize(1280, 800)
   expect left_alone(tab, buttons) == []
+}
+
+test "whatever drives the stand, the slider's figure is always its setting" {
+  set_time_limit(120s)
+  tab = open_still()
+  always(
+    () => setting(tab) == "{tab.value("Turns a minute")} rpm",
+    () => {
+      for place, label in buttons {
+        tab.type("Turns a minute", "{20 + 20 * place}")
+        wait(200ms)
+        tab.click(label)
+        wait(200ms)
+      }
+    },
+  )
+}
+
+test "at any width from a small phone's up, the controls fit, and none is alone on its row" {
+  set_time_limit(240s)
+  tab = open_still()
+  for width in 320..=1600 by 40 {
+    tab.resize(width, 800)
+    expect left_alone(tab, buttons + ["Turns a minute"]) == []
+    expect not tab.overflows_horizontally(css("html"))
+  }
 }
