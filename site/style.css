@@ -84,6 +84,8 @@ hgroup p { color: var(--faint) }
 
 .stage canvas.held { cursor: grabbing }
 
+.speed { position: absolute; inset: 0.4rem auto auto 1.5rem; pointer-events: none }
+.speed span { color: #fff3e0; font-variant-numeric: tabular-nums }
 .legend { position: absolute; inset: auto 1rem 0.2rem; text-align: center; pointer-events: none }
 
 .captions { display: grid; grid-auto-flow: column; grid-auto-columns: 1fr; justify-items: center }
@@ -105,10 +107,12 @@ hgroup p { color: var(--faint) }
 .gauge div { grid-area: 1 / 1; height: 5px; border-radius: 3px; background: var(--dye) }
 .gauge div:first-child { opacity: 0.4 }
 
-.controls, .motor { display: flex; gap: 0.5rem; align-items: center; justify-content: center }
+/* The controls wrap in groups, so that no button is left alone on a row. */
+.controls, .controls > div { display: flex; gap: 0.5rem; align-items: center; justify-content: center }
 .controls { flex-wrap: wrap; padding: 0.9rem 0.75rem 1.1rem }
+.controls > div { min-width: 0 }
 .motor input { width: 7rem }
-.rpm { width: 4rem; color: var(--faint); font-variant-numeric: tabular-nums; white-space: nowrap }
+.rpm { flex: none; width: 4rem; color: var(--faint); font-variant-numeric: tabular-nums; white-space: nowrap }
 
 /* The workroom, which is beside the theater if there's room, and otherwise below it. */
 
@@ -201,5 +205,6 @@ hgroup p { color: var(--faint) }
   .caption h2 { font-size: 1.15rem }
   .caption dl { display: block }
   .caption dl div { display: flex; align-items: baseline; justify-content: space-between }
-  .legend { font-size: 0.7rem }
+  .legend, .speed { font-size: 0.7rem }
+  .speed { inset: 0.1rem auto auto 1rem }
 }

@@ -5,9 +5,13 @@ import ./spin
 
 pub view Controls() {
   <div class="controls" role="group" aria-label="Spin the stand">
-    <button class="primary" on.click={spin.flick()}><Icon name={icons.rotate_ccw}/>"Flick"</button>
-    <button on.click={spin.turn_back()}><Icon name={icons.rotate_cw}/>"Reverse"</button>
-    <button on.click={spin.stop_dead()}><Icon name={icons.hand}/>"Stop dead"</button>
+    <div>
+      <button class="primary" on.click={spin.flick()}>
+        <Icon name={icons.rotate_ccw}/>"Flick"
+      </button>
+      <button on.click={spin.turn_back()}><Icon name={icons.rotate_cw}/>"Reverse"</button>
+      <button on.click={spin.stop_dead()}><Icon name={icons.hand}/>"Stop dead"</button>
+    </div>
     <div class="motor">
       <button aria-pressed={spin.is_motor_on} on.click={spin.toggle_motor()}>
         <Icon name={icons.infinity}/>"Keep spinning"
@@ -21,13 +25,15 @@ pub view Controls() {
         value={spin.motor_rpm}
         on.input={spin.run_motor(value)}
       />
-      <span class="rpm">"{spin.rpm} rpm"</span>
+      <span class="rpm">"{spin.motor_rpm} rpm"</span>
     </div>
-    <button aria-pressed={spin.is_slow} on.click={spin.toggle_slow_motion()}>
-      <Icon name={icons.snail}/>"Slow motion"
-    </button>
-    <button disabled={not results.has_outlines} on.click={results.clear()}>
-      <Icon name={icons.eraser}/>"Clear outlines"
-    </button>
+    <div>
+      <button aria-pressed={spin.is_slow} on.click={spin.toggle_slow_motion()}>
+        <Icon name={icons.snail}/>"Slow motion"
+      </button>
+      <button disabled={not results.has_outlines} on.click={results.clear()}>
+        <Icon name={icons.eraser}/>"Clear outlines"
+      </button>
+    </div>
   </div>
 }

@@ -34,6 +34,7 @@ pub view Stage() {
       on.pointercancel={spin.cancel_grab(event)}
       on.mount={await perform(element)}
     ></canvas>
+    <p class="note speed">"Stand’s speed " <span>"{spin.rpm} rpm"</span></p>
     if results.has_outlines {
       <p class="note legend">
         "The outline is a skirt’s widest flare."

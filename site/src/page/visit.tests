@@ -16,7 +16,7 @@ pub fn text_of(tab: BrowserTab, selector: Str) -> Text { tab.texts(css(selector)
 // The number that a text such as "120 cm" begins with.
 pub fn number_in(text: Str) -> Int { text.cut(' ').0.to_int() else panic("that isn't a number") }
 
-pub fn rpm(tab: BrowserTab) -> Int { number_in(text_of(tab, ".rpm")) }
+pub fn rpm(tab: BrowserTab) -> Int { number_in(text_of(tab, ".speed span")) }
 
 // The strongest of red, green and blue, halfway down the stage and `share` of the way across it.
 pub fn hue_at(tab: BrowserTab, share: F64) -> Str {
