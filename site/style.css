@@ -159,6 +159,10 @@ hgroup p { color: var(--faint) }
 .cutting-table > * { min-width: 0 }
 .cutting-table :is(table, tr, th, td) { background: none; border-color: var(--line); white-space: normal }
 
+/* A phone has to show the whole of each name, since two may differ only at the end. */
+.cutting-table table { min-width: 0 }
+.cutting-table th * { white-space: normal }
+
 .patterns { display: grid; grid-template-columns: repeat(auto-fit, minmax(17rem, 1fr)); gap: 1rem; margin-block: 0.5rem }
 
 .pattern {

@@ -70,3 +70,14 @@ test "the longest names stay under their own forms, however narrow the stage is"
     expect not tab.overflows_horizontally(css(".caption:last-child h2"))
   }
 }
+
+test "the longest names leave both of the table's columns in view on a phone" {
+  set_time_limit(120s)
+  tab = open_still()
+  for label in ["Flamenco", "Right skirt", "Flamenco"] { tab.click(label) }
+  for width in [320, 360] {
+    tab.resize(width, 740)
+    last = tab.bounding_box(css("thead th:last-child"))
+    expect last.x + last.width <= F64(width)
+  }
+}
