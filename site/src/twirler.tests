@@ -1,4 +1,5 @@
 import ./physics/turntable { Drive }
+import ./rules/link
 import ./rules/outfit { Coloring }
 import ./rules/pattern { draft }
 import ./rules/presets { Preset }
@@ -50,4 +51,27 @@ test "whatever is done to a skirt, its figures stay within what its pattern allo
     limit = F64(widest_mm(draft(outfit.cut))) / 1000.0 + 1e-9
     expect twirler.report().width <= limit and (twirler.report().best?.width else 0.0) <= limit
   }
+}
+
+// These figures were taken when the form had only one size. Retuning the motion will change them,
+// and so will change what an old link shows.
+test "a skirt from an old link moves as it always has" {
+  set_time_limit(120s)
+  (text, width, height, wind) = each(
+    ("4-cotton-ribbon-scarlet-dots-circle.62.100", 0.386679628, 1.017524788, 3.485176926),
+    (
+      "6-satin-coins-jade-solid-trumpet.56.100-double_circle.16.130-rectangle.23.60",
+      0.926768923,
+      0.927608204,
+      0.334824707,
+    ),
+    ("16-chiffon-plain-jade-solid-rectangle.95.40", 0.279142803, 0.156598977, 0.852743171),
+  )
+  outfit = link.parse(text) else panic("that link used to open")
+  var stand = Turntable {}, twirler = dress(outfit, stand)
+  twirler.run(edit stand, :motor(10.0), 900)
+  twirler.run(edit stand, :brake, 600)
+  best = twirler.report().best else panic("it has been spun")
+  expect twirler.report().width.is_near(width, 1e-8) and best.height.is_near(height, 1e-8)
+  expect best.wind is some(wound) and wound.is_near(wind, 1e-8)
 }
