@@ -1,5 +1,7 @@
-// An outfit as it's written in the page's address, such as "4-cotton-lace-jade-dots-circle.60.100".
+// An outfit as it's written in the page's address, such as "4-cotton-lace-jade-dots-circle.60.100",
+// and a size, such as "85.110.100".
 import ./cut { Cut, Fabric, PanelCount, Trim }
+import ./measurements { Measurements }
 import ./outfit { Coloring, Dye, Outfit, Print }
 import ./tiers { Depth, Fullness, Shape, Tier, Tiers }
 
@@ -36,4 +38,13 @@ fn parse_tier(text: Str) -> Tier? {
     depth_cm: try Depth.of(try depth_cm.to_int()),
     fullness: try Fullness.of(try fullness.to_int()),
   }
+}
+
+pub fn write_size(size: Measurements) -> Text {
+  "{size.waist_cm}.{size.hips_cm}.{size.to_floor_cm}"
+}
+
+pub fn parse_size(text: Str) -> Measurements? {
+  [waist, hips, to_floor] = text.split('.').list() else return none
+  Measurements.of(try waist.to_int(), try hips.to_int(), try to_floor.to_int())
 }

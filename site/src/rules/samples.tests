@@ -1,5 +1,10 @@
 import ./cut { Cut, Fabric, PanelCount, Trim }
+import ./measurements { Measurements }
 import ./tiers { Depth, Fullness, Shape, Tier, Tiers }
+
+pub fn size_of(waist_cm: Int, hips_cm: Int, to_floor_cm: Int) -> Measurements {
+  Measurements.of(waist_cm, hips_cm, to_floor_cm) else panic("that isn't a size")
+}
 
 pub fn tier(shape: Shape, depth_cm: Depth, fullness: Fullness = 100) -> Tier {
   Tier { shape, depth_cm, fullness }
