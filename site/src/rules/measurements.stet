@@ -10,11 +10,15 @@ pub const max_to_floor_cm = 125
 const max_hips_over_waist_cm = 45
 
 // A longer skirt would drag on the stand's turntable.
-pub const floor_clearance_cm = 13
+const floor_clearance_cm = 13
 
 pub type Waist = Int where min_waist_cm <= it <= max_waist_cm
 pub type Hips = Int where min_hips_cm <= it <= max_hips_cm
 pub type WaistToFloor = Int where min_to_floor_cm <= it <= max_to_floor_cm
+
+// The length of the longest skirt at some size.
+pub type Longest = Int
+  where min_to_floor_cm - floor_clearance_cm <= it <= max_to_floor_cm - floor_clearance_cm
 
 pub data Measurements { waist_cm: Waist, hips_cm: Hips, to_floor_cm: WaistToFloor }
   where 0 <= hips_cm - waist_cm <= max_hips_over_waist_cm
@@ -57,4 +61,4 @@ pub fn Measurements.with_hips(self, hips_cm: Hips) -> Measurements {
   Measurements { ..self, waist_cm, hips_cm }
 }
 
-pub fn Measurements.longest_skirt_cm(self) -> Int { @to_floor_cm - floor_clearance_cm }
+pub fn Measurements.longest_skirt_cm(self) -> Longest { @to_floor_cm - floor_clearance_cm }

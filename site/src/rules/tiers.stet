@@ -1,4 +1,5 @@
 // The tiers of a skirt, from the waist down, as the dancer chooses them.
+import ./measurements { Longest }
 
 pub const max_tiers = 4
 pub const min_depth_cm = 8
@@ -37,6 +38,65 @@ pub fn Tiers.of(take list: List<Tier>) -> Tiers? {
 
 pub fn Tiers.length_cm(self) -> Int { length_of(@list) }
 
+// The tiers as they're sewn, where no skirt can be longer than `longest_cm`.
+pub fn Tiers.taken_up(self, longest_cm: Longest) -> Tiers {
+  claim never panics
+  claim is_taken_up(result.list, @list, longest_cm)
+  claim if @length_cm() <= longest_cm { result == self }
+
+  shortened(@list, longest_cm)
+}
+
+// Only lengths change, and by no more than they have to in all.
+pub spec fn is_taken_up(sewn: [Tier], chosen: [Tier], longest_cm: Int) -> Bool {
+  is_evenly_shorter(sewn, chosen) and length_of(sewn) == min(length_of(chosen), longest_cm)
+}
+
+// A tier that has lost some length is still as long as any above it, and within a centimeter of
+// any below.
+spec fn is_evenly_shorter(sewn: [Tier], chosen: [Tier]) -> Bool {
+  sewn.size == chosen.size and every index, tier in sewn {
+    was = chosen[index]
+    is_among_longest = every other, rival in sewn {
+      rival.depth_cm <= tier.depth_cm + if other > index { 1 } else { 0 }
+    }
+
+    tier.shape == was.shape
+      and tier.fullness == was.fullness
+      and (tier.depth_cm == was.depth_cm or (tier.depth_cm < was.depth_cm and is_among_longest))
+  }
+}
+
+// Takes a centimeter at a time from the tier that's then deepest.
+fn shortened(chosen: [Tier], longest_cm: Longest) -> Tiers {
+  require 1 <= chosen.size <= max_tiers
+  claim never panics
+  claim is_taken_up(result.list, chosen, longest_cm)
+
+  var sewn: List<Tier> = chosen
+  while length_of(sewn) > longest_cm {
+    index = deepest(sewn)
+    sewn[index].depth_cm -= 1
+  }
+
+  Tiers { list: sewn }
+}
+
+// In a tie, that's the upper one.
+fn deepest(tiers: [Tier]) -> Size {
+  require tiers.size > 0
+  claim result < tiers.size
+  claim every tier in tiers { tier.depth_cm <= tiers[result].depth_cm }
+  claim every above in 0..result { tiers[above].depth_cm < tiers[result].depth_cm }
+
+  var found: Size = 0
+  for index, tier in tiers {
+    if tier.depth_cm > tiers[found].depth_cm { found = index }
+  }
+
+  found
+}
+
 // The deepest that a tier can be while the others stay as they are.
 pub fn Tiers.room_for(self, index: Size) -> Int {
   require index < @list.size
@@ -58,41 +118,19 @@ pub fn Tiers.set(edit self, index: Size, tier: Tier) {
   @list[index] = Tier { ..tier, depth_cm }
 }
 
-// Adds a gathered ruffle at the hem. If there's no room for it, the deepest tier gives some up.
+const ruffle = Tier { shape: :rectangle, depth_cm: 18, fullness: 160 }
+
+// Adds a gathered ruffle at the hem. If there's no room for it, it's taken up along with the rest.
 pub fn Tiers.add_ruffle(edit self) {
   claim never panics
-  claim @list.size == min(old @list.size + 1, max_tiers)
-
-  // The tiers that were there stay as they were, but for any length that the new one needs.
-  claim every index, was in old @list {
-    now = @list[index]
-    now.shape == was.shape
-      and now.fullness == was.fullness
-      and (now.depth_cm == was.depth_cm
-        or (now.depth_cm < was.depth_cm and @length_cm() == max_length_cm))
+  claim if old @list.size == max_tiers {
+    @list == old @list
+  } else {
+    is_taken_up(@list, old @list + [ruffle], max_length_cm)
   }
 
   if @list.size == max_tiers { return }
-  ruffle = Tier { shape: :rectangle, depth_cm: 18, fullness: 160 }
-  excess = @length_cm() + ruffle.depth_cm - max_length_cm
-  if excess > 0 {
-    deepest = @deepest()
-    @list[deepest].depth_cm -= excess
-  }
-
-  @list.push(ruffle)
-}
-
-fn Tiers.deepest(self) -> Size {
-  claim result < @list.size
-  claim every tier in @list { tier.depth_cm <= @list[result].depth_cm }
-
-  var deepest: Size = 0
-  for index, tier in @list {
-    if tier.depth_cm > @list[deepest].depth_cm { deepest = index }
-  }
-
-  deepest
+  self = shortened(@list + [ruffle], max_length_cm)
 }
 
 // The only tier can't be removed.

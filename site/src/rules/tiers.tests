@@ -1,3 +1,5 @@
+import ./samples { AnyCut }
+
 fn with_depths(depths: [Depth]) -> Tiers? {
   Tiers.of(depths.map(depth_cm => Tier { shape: :circle, depth_cm }))
 }
@@ -26,6 +28,38 @@ test "a ruffle takes its room from the deepest tier, once the skirt is full leng
   expect tiers.depths() == [20, 39, 18, 18]
   tiers.add_ruffle()
   expect tiers.depths() == [20, 39, 18, 18]
+}
+
+test "a ruffle's room comes from each tier in turn, once they're level" {
+  var tiers = with_depths([40, 15, 40]) else panic("these fit")
+  tiers.add_ruffle()
+  expect tiers.depths() == [31, 15, 31, 18]
+}
+
+test "a skirt is taken up from its longest tier, and from the upper one in a tie" {
+  prairie = with_depths([22, 24, 26]) else panic("these fit")
+  expect prairie.taken_up(72) == prairie
+  expect prairie.taken_up(71).depths() == [22, 24, 25]
+  expect prairie.taken_up(69).depths() == [22, 23, 24]
+  expect prairie.taken_up(62).depths() == [20, 21, 21]
+  expect prairie.taken_up(57).depths() == [19, 19, 19]
+}
+
+// Cuts every tier down to one level, and gives what's left over to the lowest that were cut.
+fn leveled(chosen: [Int], longest_cm: Int) -> List<Int> {
+  var level = 200
+  while chosen.sum(depth => min(depth, level)) > longest_cm { level -= 1 }
+  var depths = chosen.map(depth => min(depth, level))
+  for index in reverse 0..depths.size {
+    if chosen[index] > level and depths.sum() < longest_cm { depths[index] += 1 }
+  }
+
+  depths
+}
+
+test "any skirt is taken up as a plain model says" (sample: AnyCut, longest_cm: Longest) {
+  tiers = sample.cut().tiers
+  expect tiers.taken_up(longest_cm).depths() == leveled(tiers.depths(), longest_cm)
 }
 
 test "any tier can be removed but the only one" {
