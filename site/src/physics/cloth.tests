@@ -208,7 +208,18 @@ test "a seam holds when a hand wrenches a hem of coins to and fro" {
   set_time_limit(120s)
   (cut, ticks) = each(
     (cut_of([tier(:trumpet, 60, 40), tier(:double_circle, 8, 250)], 4, :chiffon, :coins), 420),
-    (random_cut(285), 900),
+    (
+      cut_of(
+        [
+          tier(:double_circle, 28, 149), tier(:trumpet, 21, 227), tier(:rectangle, 28, 247),
+          tier(:trumpet, 18, 197),
+        ],
+        16,
+        :cotton,
+        :coins,
+      ),
+      900,
+    ),
   )
   expect_to_survive_wrenching(cut, ticks)
 }
