@@ -11,30 +11,30 @@ import ./picture/skirt { surface_of }
 import ./picture/surface { raster_for }
 import ./picture/textile { finish_of, texture_of }
 import ./picture/texture { Texture }
-import ./rules/cut { Cut }
-import ./rules/outfit { Outfit }
+import ./rules/cut { Fitted }
+import ./rules/outfit { Skirt }
 
 const ticks_per_look = 10
 
 pub unique type Twirler {
-  outfit: Outfit,
+  skirt: Skirt,
   cloth: Cloth,
   angle: F64,
   record: Record,
   skirt_texture: Texture,
   form_texture: Texture,
 }
-  // The cloth is sewn from the outfit's cut, and no outline is left from a wider one.
-  claim @cloth.cut == @outfit.cut
-  claim @record.outline.is_allowed_by(@outfit.cut)
+  // The cloth is sewn from the skirt's cut, and no outline is left from a wider one.
+  claim @cloth.fitted == @skirt.fitted
+  claim @record.outline.is_allowed_by(@skirt.fitted)
 
-export fn dress(outfit: Outfit, stand: Turntable) -> Twirler {
-  claim result.outfit == outfit
+export fn dress(skirt: Skirt, stand: Turntable) -> Twirler {
+  claim result.skirt == skirt
 
-  (cloth, record) = sew_afresh(outfit.cut, stand)
-  skirt_texture = texture_of(cloth, outfit.cut.trim, outfit.coloring)
+  (cloth, record) = sew_afresh(skirt.fitted, stand)
+  skirt_texture = texture_of(cloth, skirt.fitted.cut.trim, skirt.coloring)
   Twirler {
-    outfit,
+    skirt,
     cloth,
     angle: stand.angle,
     record,
@@ -44,24 +44,24 @@ export fn dress(outfit: Outfit, stand: Turntable) -> Twirler {
 }
 
 // A change of color alone leaves the cloth moving as it was.
-export fn Twirler.change_into(edit self, outfit: Outfit, stand: Turntable) {
-  claim @outfit == outfit
+export fn Twirler.change_into(edit self, skirt: Skirt, stand: Turntable) {
+  claim @skirt == skirt
 
-  if outfit == @outfit { return }
-  if outfit.cut != @outfit.cut { (@cloth, @record) = sew_afresh(outfit.cut, stand) }
-  @skirt_texture = texture_of(@cloth, outfit.cut.trim, outfit.coloring)
-  @outfit = outfit
+  if skirt == @skirt { return }
+  if skirt.fitted != @skirt.fitted { (@cloth, @record) = sew_afresh(skirt.fitted, stand) }
+  @skirt_texture = texture_of(@cloth, skirt.fitted.cut.trim, skirt.coloring)
+  @skirt = skirt
 }
 
 // Puts the skirt on again, as if it were new.
 export fn Twirler.start_over(edit self, stand: Turntable) {
-  (@cloth, @record) = sew_afresh(@outfit.cut, stand)
+  (@cloth, @record) = sew_afresh(@skirt.fitted, stand)
 }
 
-fn sew_afresh(cut: Cut, stand: Turntable) -> (Cloth, Record) {
-  claim result.0.cut == cut and result.1.outline.is_allowed_by(cut)
+fn sew_afresh(fitted: Fitted, stand: Turntable) -> (Cloth, Record) {
+  claim result.0.fitted == fitted and result.1.outline.is_allowed_by(fitted)
 
-  cloth = Cloth(cut, stand)
+  cloth = Cloth(fitted, stand)
   var record = Record()
   record.observe(cloth, stand)
   (cloth, record)
@@ -88,7 +88,7 @@ export fn Twirler.picture(self, camera: Camera) -> Sprite {
   var surfaces = mannequin.surfaces(@angle, hem.sum(point => point.y) / F64(hem.size))
   surfaces.insert(0, surface_of(@cloth))
   var raster = raster_for(surfaces, camera)
-  surfaces[0].draw(edit raster, camera, finish_of(@outfit.cut.fabric), @skirt_texture)
+  surfaces[0].draw(edit raster, camera, finish_of(@skirt.fitted.cut.fabric), @skirt_texture)
   for part in surfaces[1..] {
     part.draw(edit raster, camera, mannequin.finish, @form_texture)
   }

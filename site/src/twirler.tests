@@ -1,5 +1,6 @@
 import ./physics/turntable { Drive }
 import ./rules/link
+import ./rules/measurements { Measurements, standard_size }
 import ./rules/outfit { Coloring }
 import ./rules/pattern { draft }
 import ./rules/presets { Preset }
@@ -19,17 +20,17 @@ fn Twirler.run(edit self, edit stand: Turntable, drive: Drive, ticks: Size) {
 
 // In slow motion on a fast screen, a frame can come before the next tick does.
 test "a narrower cut doesn't show the last one's width, even before it has moved" {
-  var stand = Turntable {}, twirler = dress(Preset.swing.outfit(), stand)
+  var stand = Turntable {}, twirler = dress(Preset.swing.outfit().sewn_for(standard_size), stand)
   twirler.run(edit stand, :motor(10.0), 3000)
   expect twirler.report().width > 1.2
 
   // Tango's hem is 184 cm round.
-  twirler.change_into(Preset.tango.outfit(), stand)
+  twirler.change_into(Preset.tango.outfit().sewn_for(standard_size), stand)
   expect 0.3 < twirler.report().width < 0.59
   expect twirler.report().best is none and twirler.outline().rim.is_empty()
 }
 
-type Step = spin(i8) | stop | recut(AnyCut) | recolor(Coloring) | clear
+type Step = spin(i8) | stop | recut(AnyCut) | resize(Measurements) | recolor(Coloring) | clear
 type Steps = List<Step> where it.size <= 6
 
 test "whatever is done to a skirt, its figures stay within what its pattern allows" (
@@ -37,18 +38,20 @@ test "whatever is done to a skirt, its figures stay within what its pattern allo
   steps: Steps,
 ) {
   set_time_limit(120s)
-  var outfit = preset.outfit(), stand = Turntable {}, twirler = dress(outfit, stand)
+  var outfit = preset.outfit(), size = standard_size
+  var stand = Turntable {}, twirler = dress(outfit.sewn_for(size), stand)
   for step in steps {
     match step {
       :spin(speed) => twirler.run(edit stand, :flick(4.0 * F64(speed)), 300)
       :stop => twirler.run(edit stand, :brake, 100)
       :recut(sample) => outfit.cut = sample.cut()
+      :resize(new_size) => size = new_size
       :recolor(coloring) => outfit.coloring = coloring
       :clear => twirler.forget_best()
     }
 
-    twirler.change_into(outfit, stand)
-    limit = F64(widest_mm(draft(outfit.cut))) / 1000.0 + 1e-9
+    twirler.change_into(outfit.sewn_for(size), stand)
+    limit = F64(widest_mm(draft(outfit.cut.fitted_to(size)))) / 1000.0 + 1e-9
     expect twirler.report().width <= limit and (twirler.report().best?.width else 0.0) <= limit
   }
 }
@@ -68,7 +71,7 @@ test "a skirt from an old link moves as it always has" {
     ("16-chiffon-plain-jade-solid-rectangle.95.40", 0.279142803, 0.156598977, 0.852743171),
   )
   outfit = link.parse(text) else panic("that link used to open")
-  var stand = Turntable {}, twirler = dress(outfit, stand)
+  var stand = Turntable {}, twirler = dress(outfit.sewn_for(standard_size), stand)
   twirler.run(edit stand, :motor(10.0), 900)
   twirler.run(edit stand, :brake, 600)
   best = twirler.report().best else panic("it has been spun")

@@ -24,13 +24,13 @@ pub view Captions() {
 }
 
 view Caption(lane: Lane, report: Report) {
-  live outfit = wardrobe.outfits[Int(lane)]
-  live limit_mm = widest_mm(draft(@outfit.cut))
+  live skirt = wardrobe.skirts[Int(lane)]
+  live limit_mm = widest_mm(draft(@skirt.fitted))
   live widest = report.best?.width
 
   percent_a_meter = 100_000.0 / F64(@limit_mm)
 
-  <div class="caption dye-{@outfit.coloring.dye.name}">
+  <div class="caption dye-{@skirt.coloring.dye.name}">
     <h2>"{wardrobe.name_in(lane)} " <em>{describe(report.manner)}</em></h2>
     <div class="gauge">
       <div style.width="{(@widest else 0.0) * percent_a_meter}%"></div>

@@ -2,7 +2,7 @@
 import fields
 import extra/data_table
 import ../physics/record { Best }
-import ../rules/cut { Cut }
+import ../rules/cut { Fitted }
 import ../rules/pattern { Pattern, draft, grams }
 import ../rules/seams { seams_of }
 import ./piece { Piece, width_mm }
@@ -25,17 +25,17 @@ pub view CuttingTable() {
 
 // The table is three meters wide, unless a piece needs more.
 live table_mm =
-  wardrobe.shown.map(outfit => max(widest_piece(draft(outfit.cut)), 3000.0)).max() else 3000.0
+  wardrobe.shown.map(skirt => max(widest_piece(draft(skirt.fitted)), 3000.0)).max() else 3000.0
 
 fn widest_piece(pattern: Pattern) -> F64 {
   pattern.tiers().map(panel => width_mm(panel, pattern.count)).max() else 0.0
 }
 
 view Pieces(lane: Lane) {
-  live outfit = wardrobe.outfits[Int(lane)]
-  live pattern = draft(@outfit.cut)
+  live skirt = wardrobe.skirts[Int(lane)]
+  live pattern = draft(@skirt.fitted)
 
-  <div class="pattern dye-{@outfit.coloring.dye.name}">
+  <div class="pattern dye-{@skirt.coloring.dye.name}">
     <h3>{wardrobe.name_in(lane)}</h3>
     for index, panel in @pattern.tiers() key index {
       percent = 100.0 * width_mm(panel, @pattern.count) / @table_mm
@@ -53,11 +53,11 @@ data Line { measure: Text, first: Text, second: Text }
 pub Line is fields.Fields
 
 // Each measure comes with its name.
-fn measures_of_cut(cut: Cut) -> List<(Text, Text)> {
-  pattern = draft(cut)
+fn measures_of_cut(fitted: Fitted) -> List<(Text, Text)> {
+  pattern = draft(fitted)
   [
-    ("Cloth", "{pattern.square_meters().to_fixed(1)} m² of {cut.fabric.name}"),
-    ("Weight, with its trim", "{grams(cut).round().to_int_clamped().with_commas()} g"),
+    ("Cloth", "{pattern.square_meters().to_fixed(1)} m² of {fitted.cut.fabric.name}"),
+    ("Weight, with its trim", "{grams(fitted).round().to_int_clamped().with_commas()} g"),
     ("Hem to finish", length(pattern.hem_mm())),
     ("Seams, with the waistband’s", "{seams_of(pattern).size}"),
   ]
@@ -87,7 +87,7 @@ task follow_results {
 }
 
 view Comparison() {
-  live of_cuts = wardrobe.shown.map(outfit => measures_of_cut(outfit.cut))
+  live of_cuts = wardrobe.shown.map(skirt => measures_of_cut(skirt.fitted))
   live sides = List.filled_by(@of_cuts.size, place => {
     @of_cuts[place] + measures_of_twirl(@bests.get(place) else none)
   })

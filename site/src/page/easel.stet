@@ -48,7 +48,7 @@ fn ghost_of(troupe: Troupe, lane: Size) -> Ghost {
   fallen = (report.best?.width else 0.0) - report.width
   Ghost {
     outline: troupe.twirlers[lane].outline(),
-    dye: troupe.outfits[lane].coloring.dye,
+    dye: troupe.skirts[lane].coloring.dye,
     strength: if report.manner == :hanging { 1.0 } else { (4.0 * fallen).clamp(0.15, 1.0) },
   }
 }

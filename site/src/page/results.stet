@@ -1,14 +1,14 @@
 // What the stage has measured, for the rest of the page to show.
 import ../physics/record { Report }
-import ../rules/cut { Cut }
-import ../rules/outfit { Outfit }
+import ../rules/cut { Fitted }
+import ../rules/outfit { Skirt }
 import ./wardrobe
 
 // Reports come a little after a change, so they can be read only for the cuts that they're about.
-pub type Measured { cuts: List<Cut> = [], reports: List<Report> = [] }
+pub type Measured { cuts: List<Fitted> = [], reports: List<Report> = [] }
 
-pub fn Measured.reports_on(self, outfits: [Outfit]) -> List<Report> {
-  if outfits.map(outfit => outfit.cut) == @cuts { @reports } else { [] }
+pub fn Measured.reports_on(self, skirts: [Skirt]) -> List<Report> {
+  if skirts.map(skirt => skirt.fitted) == @cuts { @reports } else { [] }
 }
 
 pub var latest = Measured {}
@@ -21,8 +21,8 @@ pub var clearings = 0
 
 pub live has_outlines = @reports.any(report => report.best is not none)
 
-pub fn publish(outfits: [Outfit], take fresh: List<Report>) {
-  @latest = Measured { cuts: outfits.map(outfit => outfit.cut), reports: fresh }
+pub fn publish(skirts: [Skirt], take fresh: List<Report>) {
+  @latest = Measured { cuts: skirts.map(skirt => skirt.fitted), reports: fresh }
 }
 
 pub fn clear() { @clearings += 1 }

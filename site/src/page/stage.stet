@@ -20,7 +20,7 @@ table Seat | label: Str | tilt: F64 {
 
 var seat = Seat.front
 
-live reach = F64(wardrobe.shown.map(outfit => widest_mm(draft(outfit.cut))).max() else 0) / 2000.0
+live reach = F64(wardrobe.shown.map(skirt => widest_mm(draft(skirt.fitted))).max() else 0) / 2000.0
 
 pub view Stage() {
   <div class="stage">
@@ -70,7 +70,7 @@ fn perform(canvas: HTMLCanvasElement) {
     is_moving = not pace.is_resting()
     if is_moving {
       troupe.follow(motion)
-      results.publish(troupe.outfits, troupe.twirlers.map(twirler => twirler.report()))
+      results.publish(troupe.skirts, troupe.twirlers.map(twirler => twirler.report()))
     }
 
     pace.count_frame(seconds, F64(motion.size) * tick)

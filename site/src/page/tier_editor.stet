@@ -73,6 +73,6 @@ view TierCard(index: Size, tier: Tier) {
       />
       <span>"× {(F64(tier.fullness) / 100.0).to_fixed(2)}"</span>
     </label>
-    <p class="note seam">{wording.seam_above(@cut, index)}</p>
+    <p class="note seam">{wording.seam_above(wardrobe.skirt.fitted, index)}</p>
   </div>
 }

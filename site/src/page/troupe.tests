@@ -1,5 +1,6 @@
 import ../physics/turntable { Drive }
-import ../rules/outfit { Coloring }
+import ../rules/measurements { Measurements, standard_size }
+import ../rules/outfit { Coloring, Outfit }
 import ../rules/presets { Preset }
 
 fn run(edit stand: Turntable, drive: Drive, ticks: Size) -> List<Turntable> {
@@ -10,7 +11,14 @@ fn run(edit stand: Turntable, drive: Drive, ticks: Size) -> List<Turntable> {
   })
 }
 
-type Step = spin(i8) | stop | wear(is_left: Bool, preset: Preset) | recolor(Coloring) | clear
+type Step =
+  | spin(i8)
+  | stop
+  | wear(is_left: Bool, preset: Preset)
+  | resize(Measurements)
+  | recolor(Coloring)
+  | clear
+
 type Steps = List<Step> where it.size <= 4
 
 test "whatever each form wore before, the same cut on both gives the same figures and outline" (
@@ -19,22 +27,23 @@ test "whatever each form wore before, the same cut on both gives the same figure
 ) {
   set_time_limit(120s)
   var outfits: List<Outfit> = [Preset.tango.outfit(), Preset.lyrical.outfit()]
-  var stand = Turntable { speed: 6.0 }, troupe = Troupe(), clearings = 0
-  _ = troupe.update(outfits, clearings, stand)
+  var stand = Turntable { speed: 6.0 }, troupe = Troupe(), clearings = 0, size = standard_size
+  _ = troupe.update(outfits.map(outfit => outfit.sewn_for(size)), clearings, stand)
   for step in before {
     match step {
       :spin(speed) => troupe.follow(run(edit stand, :flick(F64(speed)), 100))
       :stop => troupe.follow(run(edit stand, :brake, 100))
       :wear(is_left, preset) => outfits[if is_left { 0 } else { 1 }] = preset.outfit()
+      :resize(new_size) => size = new_size
       :recolor(coloring) => outfits[0].coloring = coloring
       :clear => clearings += 1
     }
 
-    _ = troupe.update(outfits, clearings, stand)
+    _ = troupe.update(outfits.map(outfit => outfit.sewn_for(size)), clearings, stand)
   }
 
   outfits[1].cut = outfits[0].cut
-  _ = troupe.update(outfits, clearings, stand)
+  _ = troupe.update(outfits.map(outfit => outfit.sewn_for(size)), clearings, stand)
   troupe.follow(run(edit stand, :flick(F64(after)), 100))
   expect troupe.twirlers[0].report() == troupe.twirlers[1].report()
   expect troupe.twirlers[0].outline() == troupe.twirlers[1].outline()

@@ -4,8 +4,9 @@ import router
 import widgets/toasts
 import ../rules/cut { Fabric, PanelCount, Trim }
 import ../rules/link
+import ../rules/measurements { standard_size }
 import ../rules/names { names_of }
-import ../rules/outfit { Dye, Outfit, Print }
+import ../rules/outfit { Dye, Outfit, Print, Skirt }
 import ../rules/presets { Preset, preset_with }
 import ../rules/tiers { Tier }
 
@@ -20,9 +21,13 @@ pub var is_comparing = true
 pub live outfits: List<Outfit> =
   Lane.all.map(lane => link.parse(router.query(lane.name) else "") else lane.usual.outfit())
 
+// The outfits are as the dancer chose them, and these are as they're sewn.
+pub live skirts: List<Skirt> = @outfits.map(outfit => outfit.sewn_for(standard_size))
+
 pub live lanes: List<Lane> = Lane.all.filter(lane => @is_comparing or lane == @selected)
-pub live shown: List<Outfit> = @lanes.map(lane => @outfits[Int(lane)])
+pub live shown: List<Skirt> = @lanes.map(lane => @skirts[Int(lane)])
 pub live outfit = @outfits[Int(@selected)]
+pub live skirt = @skirts[Int(@selected)]
 
 pub fn name_in(lane: Lane) -> Text { names_of(@outfits[0].cut, @outfits[1].cut)[Int(lane)] }
 

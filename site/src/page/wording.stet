@@ -1,5 +1,5 @@
 // Puts a pattern's numbers into words.
-import ../rules/cut { Cut }
+import ../rules/cut { Fitted }
 import ../rules/pattern { Panel, Pattern, draft, top_wanted }
 
 pub fn centimeters(mm: Int) -> Text { "{(mm + 5) / 10} cm" }
@@ -19,10 +19,10 @@ pub fn instruction(panel: Panel, pattern: Pattern) -> Text {
 }
 
 // Says what happens in the seam at the top of a tier.
-pub fn seam_above(cut: Cut, tier: Size) -> Text {
-  pattern = draft(cut)
-  (upper, lower) = (pattern.rings[tier].bottom(cut.panels), pattern.rings[tier + 1].top)
-  (above, own) = (length(upper * cut.panels), length(lower * cut.panels))
+pub fn seam_above(fitted: Fitted, tier: Size) -> Text {
+  pattern = draft(fitted)
+  (upper, lower) = (pattern.rings[tier].bottom(pattern.count), pattern.rings[tier + 1].top)
+  (above, own) = (length(upper * pattern.count), length(lower * pattern.count))
   seam = if lower > upper {
     "Its {own} top is gathered onto the {above} above."
   } else if lower < upper {
@@ -31,6 +31,6 @@ pub fn seam_above(cut: Cut, tier: Size) -> Text {
     "Its {own} top is sewn on flat."
   }
 
-  was_widened = lower > top_wanted(cut.tiers.list[tier], upper)
+  was_widened = lower > top_wanted(fitted.cut.tiers.list[tier], upper)
   if was_widened { "{seam} Any less wouldn't go round the form." } else { seam }
 }

@@ -21,12 +21,12 @@ test "pieces that are cut as the page says are those that are sewn, and fit thei
   sample: AnyCut,
 ) {
   set_time_limit(120s)
-  (pattern, weave) = (draft(sample.cut()), sew(sample.cut()))
+  (pattern, weave) = (draft(sample.fitted()), sew(sample.fitted()))
   count = F64(pattern.count)
   girths = weave.grid.seam_rows[1..].map(row => 1000.0 * weave.rows[row].pitch * F64(columns))
 
-  // A seam is as long as its shorter edge, and the first is at the 672 mm waist.
-  var above = 672.0
+  // A seam is as long as its shorter edge, and the first is at the waistband.
+  var above = count * (10.0 * F64(sample.size.waist_cm) / count).ceil()
   for tier, panel in pattern.tiers() {
     (top, bottom) = edges_in(instruction(panel, pattern))
     expect top.is_near(taped_mm(panel, pattern.count, 0), 0.05)

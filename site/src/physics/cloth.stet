@@ -1,6 +1,6 @@
 // A sewn skirt in motion.
 import vectors { vec3 }
-import ../rules/cut { Cut }
+import ../rules/cut { Fitted }
 import ../rules/grid { Grid, columns, knot_at }
 import ../rules/pattern { draft }
 import ./air
@@ -24,7 +24,7 @@ const max_landings = 16
 const contact_radius = 0.17
 
 pub type Cloth {
-  pub readonly cut: Cut,
+  pub readonly fitted: Fitted,
   pub readonly grid: Grid,
   pub readonly rows: List<Row>,
   pub readonly pose: Pose,
@@ -40,18 +40,18 @@ pub type Cloth {
   last_turned: Int = 0,  // The latest tick in which the stand was moving.
 }
   // However the cloth moves, each knot is held to the reach that the cut gives its row.
-  claim are_limited(@rows, draft(@cut), @grid)
+  claim are_limited(@rows, draft(@fitted), @grid)
   claim @pose.is_held_by(@rows)
-  claim every method { @cut == old @cut }
+  claim every method { @fitted == old @fitted }
 
 // Sews a cut, and puts it on a stand that may already be spinning.
-pub fn Cloth.new(cut: Cut, stand: Turntable = Turntable {}) -> Cloth {
-  claim result.cut == cut
+pub fn Cloth.new(fitted: Fitted, stand: Turntable = Turntable {}) -> Cloth {
+  claim result.fitted == fitted
 
-  weave = sew(cut)
+  weave = sew(fitted)
   folded = drape(weave.rows, stand.speed)
   var cloth = Cloth {
-    cut,
+    fitted,
     grid: weave.grid,
     rows: weave.rows,
     pose: Pose(weave.rows),
@@ -59,7 +59,7 @@ pub fn Cloth.new(cut: Cut, stand: Turntable = Turntable {}) -> Cloth {
     warp: Warp(weave),
     links: links_of(weave),
     stitching: Stitching(weave),
-    hinges: hinges_of(weave.rows, cut),
+    hinges: hinges_of(weave.rows, fitted.cut),
     waistband: folded[..first_hanging],
     targets: folded,
   }

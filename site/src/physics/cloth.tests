@@ -1,11 +1,12 @@
 import math
 import random
 import ../rules/cut { Fabric, Trim, panel_counts }
+import ../rules/measurements { standard_size }
 import ../rules/tiers { Shape }
 import ../rules/pattern { draft }
 import ../rules/presets { Preset }
 import ../rules/reach { widest_mm }
-import ../rules/samples { AnyCut, cut_of, tier }
+import ../rules/samples { AnyCut, costume, cut_of, tier }
 import ../rules/seams { seams_of }
 import ./measure
 import ./turntable { Drive, Turntable }
@@ -13,7 +14,7 @@ import ./weave { Thread }
 
 pub data Rig { cloth: Cloth, stand: Turntable = Turntable {} }
 
-pub fn rig_for(cut: Cut) -> Rig { Rig { cloth: Cloth(cut) } }
+pub fn rig_for(cut: Fitted) -> Rig { Rig { cloth: Cloth(cut) } }
 
 pub fn Rig.run(edit self, drive: Drive, seconds: F64) {
   @stand.drive = drive
@@ -25,7 +26,7 @@ pub fn Rig.run(edit self, drive: Drive, seconds: F64) {
 
 pub fn Rig.reading(self) -> measure.Reading { measure.read(@cloth) }
 
-pub fn spinning(cut: Cut, speed: F64 = 8.0) -> Rig {
+pub fn spinning(cut: Fitted, speed: F64 = 8.0) -> Rig {
   var rig = rig_for(cut)
   rig.run(:motor(speed), 5.0)
   rig
@@ -93,7 +94,7 @@ test "a skirt that's sewn on a spinning stand is already flying" {
 }
 
 // The threads along each seam.
-fn stitches_of(cut: Cut) -> List<List<Thread>> {
+fn stitches_of(cut: Fitted) -> List<List<Thread>> {
   weave = sew(cut)
   grid = weave.grid
   between = Map.of(weave.threads, thread => ((thread.from, thread.to), thread))
@@ -118,7 +119,7 @@ fn Cloth.expect_to_hold(self, seam: [Thread]) {
 }
 
 // Spins a skirt flat out, throws it into reverse and stops it dead.
-fn expect_to_survive(cut: Cut) {
+fn expect_to_survive(cut: Fitted) {
   var rig = rig_for(cut)
   threads = sew(cut).threads.filter(thread => thread.grain != :bias)
   flat_length = math.sum_of(threads, thread => thread.length)
@@ -164,11 +165,11 @@ test "the most extreme cuts survive rough handling, within their patterns' limit
 
 test "so does every costume" {
   set_time_limit(120s)
-  expect_to_survive(Preset.all[each(0..Preset.all.size)].outfit().cut)
+  expect_to_survive(costume(Preset.all[each(0..Preset.all.size)]))
 }
 
 // These have heavy flounces on narrow or shallow tiers.
-fn hardest_on_seams() -> List<Cut> {
+fn hardest_on_seams() -> List<Fitted> {
   fullest = tier(:double_circle, 23, 250)
   [
     cut_of([tier(:rectangle, 20, 40), tier(:double_circle, 75, 250)], 16, :chiffon, :coins),
@@ -193,7 +194,7 @@ test "so do the cuts that strain a seam hardest" {
 }
 
 // A hand reverses the stand much harder than the motor does. This looks at every tick.
-fn expect_to_survive_wrenching(cut: Cut, ticks_each_way: Size) {
+fn expect_to_survive_wrenching(cut: Fitted, ticks_each_way: Size) {
   var rig = rig_for(cut)
   seams = stitches_of(cut)
   for way in [1.0, -1.0, 1.0, -1.0, 1.0, -1.0] {
@@ -226,7 +227,8 @@ test "a seam holds when a hand wrenches a hem of coins to and fro" {
 
 test "so does every seam of the hardest cuts and of random ones, each at its own rhythm" {
   set_time_limit(120s)
-  cuts = hardest_on_seams() + List.filled_by(5, seed => Cut { ..random_cut(seed), trim: :coins })
+  var cuts = hardest_on_seams() + List.filled_by(5, seed => random_cut(seed))
+  for edit chosen in cuts[5..] { chosen.cut.trim = :coins }
   index = each(0..cuts.size)
   expect_to_survive_wrenching(cuts[index], 780 - 60 * index)
 }
@@ -244,7 +246,7 @@ test "a gathered seam that's spun open is as long as its shorter edge, in even s
 }
 
 // With a `least_fullness` of 100, no tier is a band that holds in the one above.
-pub fn random_cut(seed: Int, least_fullness: Int = 40) -> Cut {
+pub fn random_cut(seed: Int, least_fullness: Int = 40) -> Fitted {
   var dice = random.new(seed)
   tiers = List.filled_by(
     1 + dice.below(4),
@@ -260,9 +262,10 @@ pub fn random_cut(seed: Int, least_fullness: Int = 40) -> Cut {
     panels: panel_counts[dice.below(5)],
     fabric: Fabric.all[dice.below(6)],
     trim: Trim.all[dice.below(5)],
+    size: standard_size,
   }
 
-  sample.cut()
+  sample.fitted()
 }
 
 test "cuts that are chosen at random survive it too" {
@@ -273,8 +276,9 @@ test "cuts that are chosen at random survive it too" {
 // The air holds back plain chiffon more than anything else.
 test "at top speed, even the lightest skirt opens most of the way that its pattern allows" {
   set_time_limit(120s)
-  cut = Cut { ..random_cut(each(0..12), least_fullness: 100), fabric: :chiffon, trim: :plain }
-  expect spinning(cut, 12.0).reading().width > 0.6 * F64(widest_mm(draft(cut))) / 1000.0
+  var light = random_cut(each(0..12), least_fullness: 100)
+  (light.cut.fabric, light.cut.trim) = (:chiffon, :plain)
+  expect spinning(light, 12.0).reading().width > 0.6 * F64(widest_mm(draft(light))) / 1000.0
 }
 
 // How many columns the hem's waves move along the cloth in a fifth of a second.

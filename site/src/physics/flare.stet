@@ -1,6 +1,6 @@
 // The rule on flare from end to end: from the cut that the dancer chose to the knots of its cloth,
 // in any motion.
-import ../rules/cut { Cut }
+import ../rules/cut { Fitted }
 import ../rules/grid { columns }
 import ../rules/pattern { draft }
 import ../rules/reach {
@@ -12,25 +12,25 @@ import ./weave { level_of }
 
 // Whether a point is within the "Pattern allows" figure of a cut. This doesn't use `is_within`, so
 // that a slip in the check that the code makes can't change what's claimed.
-pub spec fn is_allowed(cut: Cut, point: Point) -> Bool {
-  radius = allowed_radius(draft(cut))
+pub spec fn is_allowed(fitted: Fitted, point: Point) -> Bool {
+  radius = allowed_radius(draft(fitted))
   point.x * point.x + point.z * point.z <= radius * radius
 }
 
 pub proof fn never_wider_than_pattern_allows(cloth: Cloth) {
-  claim every point in cloth.pose.points { is_allowed(cloth.cut, point) }
+  claim every point in cloth.pose.points { is_allowed(cloth.fitted, point) }
 
-  prove every knot, point in cloth.pose.points { is_allowed(cloth.cut, point) } by {
+  prove every knot, point in cloth.pose.points { is_allowed(cloth.fitted, point) } by {
     reach_is_allowed(cloth, knot / columns, point)
   }
 }
 
 pub proof fn reach_is_allowed(cloth: Cloth, row: Size, point: Point) {
   require row < cloth.rows.size and is_within(cloth.rows[row].reach, point.x, point.z)
-  claim is_allowed(cloth.cut, point)
+  claim is_allowed(cloth.fitted, point)
 
-  widest_is_possible(cloth.cut)
-  stays_within(cloth.rows[row].reach, allowed_radius(draft(cloth.cut)), point.x, point.z)
+  widest_is_possible(cloth.fitted)
+  stays_within(cloth.rows[row].reach, allowed_radius(draft(cloth.fitted)), point.x, point.z)
 }
 
 proof fn stays_within(near: Reach, far: F64, x: F64, z: F64) {
@@ -40,7 +40,7 @@ proof fn stays_within(near: Reach, far: F64, x: F64, z: F64) {
 
 // Each knot of a tier is inside a circle that the cloth at its own level is long enough to make.
 pub proof fn never_outside_own_ring(cloth: Cloth, ring: Size, down: Size, column: Size) {
-  spec pattern = draft(cloth.cut)
+  spec pattern = draft(cloth.fitted)
 
   require 1 <= ring < pattern.rings.size and down <= cloth.grid.gaps_down(ring) and column < columns
 

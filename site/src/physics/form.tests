@@ -1,10 +1,12 @@
 import math { pi, tau }
+import ../rules/measurements { standard_size }
 import ../rules/pattern { girth_needed }
 
 test "the tightest pattern that's drafted goes round the form at every height" {
   for down in 0..=950 {
     half_width = slice_at(-F64(down) / 1000.0).half_width + clearance
-    expect half_width <= widest and half_width * tau * 1000.0 <= F64(girth_needed(down))
+    expect half_width <= widest
+      and half_width * tau * 1000.0 <= F64(girth_needed(standard_size, 4, down))
   }
 }
 

@@ -1,5 +1,5 @@
 // Watches a skirt, names what it's doing, and remembers its best.
-import ../rules/cut { Cut }
+import ../rules/cut { Fitted }
 import ../rules/grid { columns }
 import ./cloth { Cloth }
 import ./flare { is_allowed, never_wider_than_pattern_allows }
@@ -25,15 +25,15 @@ fn manner_of(reading: Reading, limit: F64) -> Manner {
 // A pose, as its widest row and a few lines from the waist to the hem.
 pub data Outline { rim: List<Point> = [], ribs: List<List<Point>> = [] }
 
-pub spec fn Outline.is_allowed_by(self, cut: Cut) -> Bool {
-  @rim.all(point => is_allowed(cut, point))
-    and every rib in @ribs { rib.all(point => is_allowed(cut, point)) }
+pub spec fn Outline.is_allowed_by(self, fitted: Fitted) -> Bool {
+  @rim.all(point => is_allowed(fitted, point))
+    and every rib in @ribs { rib.all(point => is_allowed(fitted, point)) }
 }
 
 const rib_count = 24
 
 fn outline_of(cloth: Cloth) -> Outline {
-  claim result.is_allowed_by(cloth.cut)
+  claim result.is_allowed_by(cloth.fitted)
 
   proof never_wider_than_pattern_allows(cloth)
   pose = cloth.pose
@@ -66,7 +66,7 @@ pub fn Record.forget_best(edit self) {
 }
 
 pub fn Record.observe(edit self, cloth: Cloth, stand: Turntable) {
-  claim if (old @outline).is_allowed_by(cloth.cut) { @outline.is_allowed_by(cloth.cut) }
+  claim if (old @outline).is_allowed_by(cloth.fitted) { @outline.is_allowed_by(cloth.fitted) }
 
   // An outline stays in the air until the skirt is wider still.
   claim if old @report.best is some(best) and @report.width <= best.width {

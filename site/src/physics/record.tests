@@ -1,5 +1,5 @@
 import ../rules/presets { Preset }
-import ../rules/samples { cut_of, tier }
+import ../rules/samples { costume, cut_of, tier }
 import ./cloth { Rig, random_cut, rig_for }
 import ./turntable { Drive }
 
@@ -18,13 +18,13 @@ test "at the same speed, the cut decides how a skirt flies" {
     (Preset.ballroom, Manner.rippling),
     (Preset.dirndl, Manner.belling),
   )
-  var rig = rig_for(preset.outfit().cut), record = Record()
+  var rig = rig_for(costume(preset)), record = Record()
   record.watch(edit rig, :motor(8.0), 50)
   expect record.report.manner == manner
 }
 
 test "a skirt wraps and then hangs after a stop, and its widest outline stays" {
-  var rig = rig_for(Preset.swing.outfit().cut), record = Record()
+  var rig = rig_for(costume(Preset.swing)), record = Record()
   record.watch(edit rig, :brake, 10)
   expect record.report.best is none and record.outline.rim.is_empty()
 
@@ -42,7 +42,7 @@ test "a skirt wraps and then hangs after a stop, and its widest outline stays" {
 }
 
 test "a skirt that was trailing when the stand stopped isn't said to have wound on that far" {
-  var rig = rig_for(Preset.lyrical.outfit().cut), record = Record()
+  var rig = rig_for(costume(Preset.lyrical)), record = Record()
   record.watch(edit rig, :flick(10.0), 5)
 
   // The hem is a quarter of a turn behind, and the air stops it 0.7 radians after it catches up.
@@ -112,7 +112,7 @@ test "however the stand is driven, winding is reported just when a measured spin
 test "turning the stand back neither gives a figure for winding nor changes the last stop's" {
   set_time_limit(120s)
   back: Drive = each(Drive.motor(-8.0), Drive.flick(-10.0), Drive.hand(-100.0))
-  var rig = rig_for(Preset.swing.outfit().cut), record = Record()
+  var rig = rig_for(costume(Preset.swing)), record = Record()
   if each(false, true) {
     record.watch(edit rig, :motor(0.5), 2)
     record.watch(edit rig, :brake, 10)
@@ -143,7 +143,7 @@ test "any hem's best height is the highest that its knots have been, on average"
 
 test "a skirt that's sewn in mid-spin sets no record until it has found its own shape" {
   stand = Turntable { speed: 8.0 }
-  var rig = Rig { cloth: Cloth(Preset.lyrical.outfit().cut, stand), stand }, record = Record()
+  var rig = Rig { cloth: Cloth(costume(Preset.lyrical), stand), stand }, record = Record()
   record.watch(edit rig, :motor(8.0), 9)
   expect record.report.best is none
   record.watch(edit rig, :motor(8.0), 2)
@@ -151,7 +151,7 @@ test "a skirt that's sewn in mid-spin sets no record until it has found its own 
 }
 
 test "a bubble skirt's outline goes round its bulge, and not its narrow hem" {
-  var rig = rig_for(Preset.bubble.outfit().cut), record = Record()
+  var rig = rig_for(costume(Preset.bubble)), record = Record()
   record.watch(edit rig, :motor(12.0), 30)
 
   // The band is 171 cm round, so it's at most 55 cm across.

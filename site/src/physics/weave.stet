@@ -1,6 +1,6 @@
 // Sews a cut into knots and the threads between them. Lengths here are in meters, and masses are in
 // kilograms.
-import ../rules/cut { Cut }
+import ../rules/cut { Cut, Fitted }
 import ../rules/flat { flat_point }
 import ../rules/grid { Grid, columns }
 import ../rules/pattern { Pattern, draft }
@@ -48,14 +48,16 @@ spec fn is_gathered(threads: [Thread], pattern: Pattern, grid: Grid, seam: Seam)
   }
 }
 
-pub fn sew(cut: Cut) -> Weave {
-  claim result.grid == Grid.of(draft(cut))
-  claim are_limited(result.rows, draft(cut), result.grid)
-  claim every seam in seams_of(draft(cut)) {
-    if seam.first.side == :bottom { is_gathered(result.threads, draft(cut), result.grid, seam) }
+pub fn sew(fitted: Fitted) -> Weave {
+  claim result.grid == Grid.of(draft(fitted))
+  claim are_limited(result.rows, draft(fitted), result.grid)
+  claim every seam in seams_of(draft(fitted)) {
+    if seam.first.side == :bottom {
+      is_gathered(result.threads, draft(fitted), result.grid, seam)
+    }
   }
 
-  pattern = draft(cut)
+  pattern = draft(fitted)
   grid = Grid.of(pattern)
   var threads = List<Thread>()
   for ring in 0..pattern.rings.size {
@@ -72,7 +74,7 @@ pub fn sew(cut: Cut) -> Weave {
   }
 
   var rows = rows_of(pattern, grid)
-  weigh(edit rows, cut)
+  weigh(edit rows, fitted.cut)
   Weave { grid, rows, threads }
 }
 

@@ -28,7 +28,7 @@ test "each knot has just one thread to each of its neighbors, across the seams t
 
 test "any cut has just those threads" (sample: AnyCut) {
   set_time_limit(120s)
-  sew(sample.cut()).expect_one_thread_to_each_neighbor()
+  sew(sample.fitted()).expect_one_thread_to_each_neighbor()
 }
 
 // The distance between two points of a flat panel, each given as a share of the way across it and
@@ -66,7 +66,7 @@ test "in any cut, the cloth on both sides of a seam is shared evenly among its s
   sample: AnyCut,
 ) {
   set_time_limit(120s)
-  (pattern, weave) = (draft(sample.cut()), sew(sample.cut()))
+  (pattern, weave) = (draft(sample.fitted()), sew(sample.fitted()))
   for thread in weave.threads {
     expect (1000.0 * thread.length).is_near(modeled_mm(pattern, weave.grid.seam_rows, thread), 1e-3)
     expect (thread.grain == :weft) == (thread.from / 96 == thread.to / 96)
@@ -91,12 +91,13 @@ test "the knots weigh what the cloth and its trim do" {
 
 test "no row may reach beyond its own weft, or the warp above it" (sample: AnyCut) {
   set_time_limit(120s)
-  weave = sew(sample.cut())
+  weave = sew(sample.fitted())
+  waist_radius = F64(draft(sample.fitted()).rings[0].top * sample.panels) / 6283.0
   for index in waist_row..weave.rows.size {
     row = weave.rows[index]
 
     // Straight threads cut the corners of a curve, by less than a part in a hundred.
     expect row.reach * 6.2832 <= 1.01 * weave.weft_of(index).sum(thread => thread.length)
-    expect 0.1 < row.reach <= 0.107 + row.drop
+    expect waist_radius - 0.002 < row.reach <= waist_radius + row.drop
   }
 }

@@ -17,7 +17,7 @@ pub fn surface_of(cloth: Cloth) -> Surface {
     is_within(cloth.rows[index / result.columns].reach, spot.point.x, spot.point.z)
   }
 
-  claim every spot in result.spots { is_allowed(cloth.cut, spot.point) }
+  claim every spot in result.spots { is_allowed(cloth.fitted, spot.point) }
 
   spots =
     List.filled_by(cloth.pose.points.size, knot => spot_at(cloth, knot / columns, knot % columns))

@@ -15,7 +15,7 @@ test "any skirt is drawn through its knots, with only their corners rounded off"
   is_spinning: Bool,
 ) {
   set_time_limit(120s)
-  cloth = Cloth(sample.cut(), Turntable { speed: if is_spinning { 12.0 } else { 0.0 } })
+  cloth = Cloth(sample.fitted(), Turntable { speed: if is_spinning { 12.0 } else { 0.0 } })
   surface = surface_of(cloth)
   for row in 0..cloth.rows.size {
     for column in 0..columns {

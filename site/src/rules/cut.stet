@@ -1,5 +1,6 @@
 // A cut is everything about a skirt that decides how it moves.
-import ./tiers { Tiers }
+import ./measurements { Measurements }
+import ./tiers { Tiers, is_taken_up }
 
 // `grams` is the weight of a square meter. `body` is how hard the cloth resists folding, from 0
 // to 1.
@@ -26,3 +27,15 @@ pub const panel_counts: List<PanelCount> = [4, 6, 8, 12, 16]
 pub type PanelCount = Int where it is 4 | 6 | 8 | 12 | 16
 
 pub data Cut { tiers: Tiers, panels: PanelCount, fabric: Fabric, trim: Trim }
+
+// A cut as it's sewn for one dancer.
+pub data Fitted { cut: Cut, size: Measurements }
+  where cut.tiers.length_cm() <= size.longest_skirt_cm()
+
+pub fn Cut.fitted_to(self, size: Measurements) -> Fitted {
+  claim never panics
+  claim result.size == size and result.cut == Cut { ..self, tiers: result.cut.tiers }
+  claim is_taken_up(result.cut.tiers.list, @tiers.list, size.to_floor_cm - 13)
+
+  Fitted { cut: Cut { ..self, tiers: @tiers.taken_up(size.longest_skirt_cm()) }, size }
+}

@@ -7,7 +7,7 @@ test "even a shallow tier has three rows to fold with" {
 }
 
 test "the pieces cover the grid, and meet only at their edges" (sample: AnyCut) {
-  pattern = draft(sample.cut())
+  pattern = draft(sample.fitted())
   grid = Grid.of(pattern)
   var covered = List<Int>()
   for ring in 0..pattern.rings.size {

@@ -1,5 +1,6 @@
 // An outfit is a cut and its coloring, which makes no difference to how it moves.
-import ./cut { Cut }
+import ./cut { Cut, Fitted }
+import ./measurements { Measurements }
 
 // `accent` is for the waistband, the trim and the print.
 pub table Dye | label: Str   | main: u32 | accent: u32 {
@@ -21,3 +22,10 @@ pub table Print | label: Str {
 pub data Coloring { dye: Dye, print: Print }
 
 pub data Outfit { cut: Cut, coloring: Coloring }
+
+// An outfit as it's sewn for one dancer.
+pub data Skirt { fitted: Fitted, coloring: Coloring }
+
+pub fn Outfit.sewn_for(self, size: Measurements) -> Skirt {
+  Skirt { fitted: @cut.fitted_to(size), coloring: @coloring }
+}

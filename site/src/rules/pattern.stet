@@ -1,13 +1,13 @@
-// Drafts the flat pattern pieces for a cut. Lengths here are whole millimeters.
-import ./cut { Cut, PanelCount }
+// Drafts the flat pattern pieces for a cut, at a dancer's size. Lengths here are whole millimeters.
+import ./cut { Fitted, PanelCount }
+import ./measurements { Measurements, standard_size }
 import ./tiers { Shape, Tier, max_tiers }
 
-pub const waist_mm = 672
 pub const waistband_mm = 30
 
-// The cloth has to be this far round by the time that it reaches the form's hips.
-const hips_mm = 1008
-const hip_drop_mm = 168
+// The cloth has to go round the hips with this much to spare.
+const ease_percent = 5
+const standard_hip_drop_mm = 168
 
 // A flat piece of cloth, which is the same on the left and the right. `top` is its top edge's
 // length, whose limit keeps the arithmetic in range, and is more than any cut needs.
@@ -35,24 +35,30 @@ pub fn Panel.width_at(self, count: PanelCount, down: Int) -> Int {
 
 pub fn Panel.bottom(self, count: PanelCount) -> Int { @width_at(count, @depth) }
 
+// The width of each panel of the waistband.
+fn band_width(size: Measurements, count: PanelCount) -> Int { (size.waist_cm * 10).ceil_div(count) }
+
 // The least girth that goes round the form, `down` from the waist.
-pub fn girth_needed(down: Int) -> Int {
+pub fn girth_needed(size: Measurements, count: PanelCount, down: Int) -> Int {
+  waist_mm = band_width(size, count) * count
+  hips_mm = (size.hips_cm * 10 * (100 + ease_percent)).ceil_div(100)
+  hip_drop_mm = standard_hip_drop_mm * size.to_floor_cm / standard_size.to_floor_cm
   waist_mm + (hips_mm - waist_mm) * min(down, hip_drop_mm) / hip_drop_mm
 }
 
 // The top edge that a tier asks for, under an edge of the given length.
 pub fn top_wanted(tier: Tier, edge_above: Int) -> Int { edge_above * tier.fullness / 100 }
 
-spec fn clears_form(panel: Panel, count: PanelCount, start: Int) -> Bool {
+spec fn clears_form(panel: Panel, size: Measurements, count: PanelCount, start: Int) -> Bool {
   every down in 0..=panel.depth {
-    panel.width_at(count, down) * count >= girth_needed(start + down)
+    panel.width_at(count, down) * count >= girth_needed(size, count, start + down)
   }
 }
 
 // Whether panels that were a millimeter narrower would be too tight somewhere.
-spec fn only_just_clears(panel: Panel, count: PanelCount, start: Int) -> Bool {
+spec fn only_just_clears(panel: Panel, size: Measurements, count: PanelCount, start: Int) -> Bool {
   any down in 0..=panel.depth {
-    (panel.width_at(count, down) - 1) * count < girth_needed(start + down)
+    (panel.width_at(count, down) - 1) * count < girth_needed(size, count, start + down)
   }
 }
 
@@ -61,70 +67,81 @@ spec fn only_just_clears(panel: Panel, count: PanelCount, start: Int) -> Bool {
 spec fn is_cut_as(
   panel: Panel,
   tier: Tier,
+  size: Measurements,
   count: PanelCount,
   edge_above: Int,
   start: Int,
 ) -> Bool {
   wanted = edge_above * tier.fullness / 100
   is_gathered =
-    panel.top == wanted or (panel.top > wanted and only_just_clears(panel, count, start))
+    panel.top == wanted or (panel.top > wanted and only_just_clears(panel, size, count, start))
   is_shaped = panel.shape == tier.shape and panel.depth == tier.depth_cm * 10
-  is_shaped and is_gathered and clears_form(panel, count, start)
+  is_shaped and is_gathered and clears_form(panel, size, count, start)
 }
 
-fn draft_panel(tier: Tier, count: PanelCount, edge_above: Int, start: Size) -> Panel {
+fn draft_panel(
+  tier: Tier,
+  size: Measurements,
+  count: PanelCount,
+  edge_above: Int,
+  start: Size,
+) -> Panel {
   require 0 < edge_above <= 300_000
   claim never panics
-  claim is_cut_as(result, tier, count, edge_above, start)
+  claim is_cut_as(result, tier, size, count, edge_above, start)
 
   depth = tier.depth_cm * 10
   var top = max(top_wanted(tier, edge_above), 1)
   for down in 0..=depth {
     invariant 0 < top <= 1_000_000
 
-    needed = girth_needed(start + down).ceil_div(count)
+    needed = girth_needed(size, count, start + down).ceil_div(count)
     top = max(top, needed - spread(tier.shape, depth, count, down))
   }
 
   Panel { shape: tier.shape, top, depth }
 }
 
-pub fn draft(cut: Cut) -> Pattern {
+pub fn draft(fitted: Fitted) -> Pattern {
   claim never panics
-  claim result.count == cut.panels and result.rings.size == cut.tiers.list.size + 1
+  claim result.count == fitted.cut.panels and result.rings.size == fitted.cut.tiers.list.size + 1
   claim result.rings[0].shape == :rectangle and result.rings[0].depth == waistband_mm
-  claim result.rings[0].bottom(cut.panels) * cut.panels == waist_mm
-  claim result.start_of(result.rings.size) == cut.tiers.length_cm() * 10
-  claim every index, tier in cut.tiers.list {
-    edge_above = result.rings[index].bottom(cut.panels)
-    is_cut_as(result.rings[index + 1], tier, cut.panels, edge_above, result.start_of(index + 1))
+  claim 0 <= result.waistband_length() - fitted.size.waist_cm * 10 < result.count
+  claim result.start_of(result.rings.size) == fitted.cut.tiers.length_cm() * 10
+  claim every index, tier in fitted.cut.tiers.list {
+    (edge_above, start) = (result.rings[index].bottom(result.count), result.start_of(index + 1))
+    is_cut_as(result.rings[index + 1], tier, fitted.size, result.count, edge_above, start)
   }
 
+  Fitted { cut, size } = fitted
   count = cut.panels
-  var above = Panel { shape: :rectangle, top: waist_mm / count, depth: waistband_mm }
+  var above = Panel { shape: :rectangle, top: band_width(size, count), depth: waistband_mm }
   var rings: List<Panel> = [above], start = 0
   for index, tier in cut.tiers.list {
     invariant rings.size == index + 1 and above == rings[index]
-    invariant above.top <= [200, 10_000, 40_000, 200_000, 600_000][index]
+    invariant above.top <= [400, 12_000, 40_000, 200_000, 600_000][index]
     invariant start == rings[1..].sum(panel => panel.depth)
     invariant start == cut.tiers.list[..index].sum(done => Int(done.depth_cm)) * 10
     invariant every done in 0..index {
       is_cut_as(
         rings[done + 1],
         cut.tiers.list[done],
+        size,
         count,
         rings[done].bottom(count),
         rings[1..done + 1].sum(panel => panel.depth),
       )
     }
 
-    above = draft_panel(tier, count, above.bottom(count), start)
+    above = draft_panel(tier, size, count, above.bottom(count), start)
     rings.push(above)
     start += above.depth
   }
 
   Pattern { count, rings }
 }
+
+pub spec fn Pattern.waistband_length(self) -> Int { @rings[0].bottom(@count) * @count }
 
 // The rings below the waistband.
 pub fn Pattern.tiers(self) -> [Panel] { @rings[1..] }
@@ -155,8 +172,8 @@ pub fn Pattern.square_meters(self) -> F64 {
   F64(square_mm) / 1e6
 }
 
-pub fn grams(cut: Cut) -> F64 {
-  pattern = draft(cut)
+pub fn grams(fitted: Fitted) -> F64 {
+  (pattern, cut) = (draft(fitted), fitted.cut)
   hem_meters = F64(pattern.hem_mm()) / 1000.0
   pattern.square_meters() * F64(cut.fabric.grams) + hem_meters * F64(cut.trim.grams)
 }

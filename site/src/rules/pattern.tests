@@ -1,4 +1,4 @@
-import ./samples { AnyCut, cut_of, tier }
+import ./samples { AnyCut, cut_of, size_of, tier }
 
 test "a circle skirt has the hem and the area of a ring" {
   // The waist's radius is 107 mm, so the hem's is 707 mm.
@@ -44,8 +44,25 @@ test "a band can be shorter than the edge that it's sewn to" {
 }
 
 test "a pattern is as long as its cut, and its waistband fits" (sample: AnyCut) {
-  cut = sample.cut()
-  pattern = draft(cut)
-  expect pattern.tiers().sum(panel => panel.depth) == cut.tiers.length_cm() * 10
-  expect pattern.rings[0].bottom(pattern.count) * pattern.count == 672
+  (pattern, size) = (draft(sample.fitted()), sample.size)
+  length_cm = min(sample.cut().tiers.length_cm(), size.to_floor_cm - 13)
+  expect pattern.tiers().sum(panel => panel.depth) == length_cm * 10
+  expect pattern.rings[0].bottom(pattern.count) == (size.waist_cm * 10).ceil_div(pattern.count)
+  standard = draft(sample.cut().fitted_to(standard_size))
+  expect standard.rings[0].bottom(standard.count) * standard.count == 672
+}
+
+test "the least girth grows evenly from the waistband to the hips plus 5%, and stays there" {
+  // 16 panels of 54 mm make 864, and 1110 mm and 5% is 1165.5. The hips are 155.6 mm down.
+  expect [0, 31, 154, 155, 870].map(down => girth_needed(size_of(85, 111, 100), 16, down))
+    == [864, 924, 1164, 1166, 1166]
+  expect [0, 84, 167, 168].map(down => girth_needed(standard_size, 4, down))
+    == [672, 840, 1006, 1008]
+}
+
+test "a tight tier is cut for her own hips" {
+  (hips_cm, strip, gore) = each((110, 289, 152), (120, 315, 169))
+  size = size_of(85, hips_cm, 100)
+  expect draft(cut_of([tier(:rectangle, 60)], panels: 4, size: size)).rings[1].top == strip
+  expect draft(cut_of([tier(:gore, 70)], panels: 6, size: size)).rings[1].top == gore
 }

@@ -1,7 +1,7 @@
 // How wide a pattern lets its skirt flare. Two things limit each level of the skirt: a ring of
 // cloth opens no further than a circle, and the cloth between two rings spans no more than its
 // length.
-import ./cut { Cut }
+import ./cut { Fitted }
 import ./pattern { Pattern, draft, rings_follow_on }
 
 // The length of cloth round the skirt, `down` from the top of a ring. At a seam, that's the shorter
@@ -127,15 +127,19 @@ pub fn widest_mm(pattern: Pattern) -> Int {
 }
 
 // Whatever the rules above say, a skirt can't be wider than the circle that its longest ring of
-// cloth makes, or than its 214 mm waist with its whole length held straight out on both sides.
-pub proof fn widest_is_possible(cut: Cut) {
-  spec widest = widest_mm(draft(cut))
-  claim any girth in girths_of(draft(cut)) { widest * 3_141_592 <= girth * 1_000_000 }
-  claim 0 <= widest <= 214 + 2 * cut.tiers.length_cm() * 10
+// cloth makes, or than its waistband with its whole length held straight out on both sides.
+pub proof fn widest_is_possible(fitted: Fitted) {
+  spec widest = widest_mm(draft(fitted))
+  claim any girth in girths_of(draft(fitted)) { widest * 3_141_592 <= girth * 1_000_000 }
+  claim widest >= 0
+  claim (widest - 2 * fitted.cut.tiers.length_cm() * 10) * 3_141_592
+    <= draft(fitted).waistband_length() * 1_000_000
 
   // The waist seam is no longer than the waistband, and each level reaches at most 1 mm further.
-  girths = girths_of(draft(cut))
-  prove girths[draft(cut).start_of(1)] == girth_at(draft(cut), 1, 0) <= 672
+  girths = girths_of(draft(fitted))
+  prove girths[draft(fitted).start_of(1)]
+    == girth_at(draft(fitted), 1, 0)
+    <= draft(fitted).waistband_length()
 }
 
 // Half of the figure that the page shows as "Pattern allows", in meters.

@@ -1,5 +1,6 @@
-import ./cut { Cut, Fabric, PanelCount, Trim }
-import ./measurements { Measurements }
+import ./cut { Cut, Fabric, Fitted, PanelCount, Trim }
+import ./measurements { Measurements, standard_size }
+import ./presets { Preset }
 import ./tiers { Depth, Fullness, Shape, Tier, Tiers }
 
 pub fn size_of(waist_cm: Int, hips_cm: Int, to_floor_cm: Int) -> Measurements {
@@ -15,19 +16,35 @@ pub fn cut_of(
   panels: PanelCount = 8,
   fabric: Fabric = :cotton,
   trim: Trim = :plain,
-) -> Cut {
-  Cut { tiers: Tiers.of(list) else panic("these tiers don't make a skirt"), panels, fabric, trim }
+  size: Measurements = standard_size,
+) -> Fitted {
+  tiers = Tiers.of(list) else panic("these tiers don't make a skirt")
+  Cut { tiers, panels, fabric, trim }.fitted_to(size)
 }
 
 // Makes a skirt of any generated tiers, by the steps that the page offers.
-pub data AnyCut { first: Tier, more: List<Tier>, panels: PanelCount, fabric: Fabric, trim: Trim }
+pub data AnyCut {
+  first: Tier,
+  more: List<Tier>,
+  panels: PanelCount,
+  fabric: Fabric,
+  trim: Trim,
+  size: Measurements,
+}
 
 pub fn AnyCut.cut(self) -> Cut {
-  var cut = cut_of([@first], @panels, @fabric, @trim)
+  tiers = Tiers.of([@first]) else panic("any tier makes a skirt")
+  var cut = Cut { tiers, panels: @panels, fabric: @fabric, trim: @trim }
   for next in @more {
     cut.tiers.add_ruffle()
     cut.tiers.set(cut.tiers.list.size - 1, next)
   }
 
   cut
+}
+
+pub fn AnyCut.fitted(self) -> Fitted { @cut().fitted_to(@size) }
+
+pub fn costume(preset: Preset, size: Measurements = standard_size) -> Fitted {
+  preset.outfit().cut.fitted_to(size)
 }
