@@ -39,7 +39,7 @@ export fn dress(skirt: Skirt, stand: Turntable) -> Twirler {
     angle: stand.angle,
     record,
     skirt_texture,
-    form_texture: mannequin.covering(),
+    form_texture: mannequin.covering(skirt.fitted.size),
   }
 }
 
@@ -50,6 +50,7 @@ export fn Twirler.change_into(edit self, skirt: Skirt, stand: Turntable) {
   if skirt == @skirt { return }
   if skirt.fitted != @skirt.fitted { (@cloth, @record) = sew_afresh(skirt.fitted, stand) }
   @skirt_texture = texture_of(@cloth, skirt.fitted.cut.trim, skirt.coloring)
+  @form_texture = mannequin.covering(skirt.fitted.size)
   @skirt = skirt
 }
 
@@ -85,7 +86,7 @@ export fn Twirler.forget_best(edit self) { @record.forget_best() }
 
 export fn Twirler.picture(self, camera: Camera) -> Sprite {
   hem = @hem()
-  var surfaces = mannequin.surfaces(@angle, hem.sum(point => point.y) / F64(hem.size))
+  var surfaces = mannequin.surfaces(@cloth.form, @angle, hem.sum(point => point.y) / F64(hem.size))
   surfaces.insert(0, surface_of(@cloth))
   var raster = raster_for(surfaces, camera)
   surfaces[0].draw(edit raster, camera, finish_of(@skirt.fitted.cut.fabric), @skirt_texture)

@@ -1,5 +1,6 @@
 // Paints one frame of the stage.
 import browser
+import ../physics/form { floor_height }
 import ../picture/camera { Camera }
 import ../picture/framing { Framing }
 import ../picture/raster { Sprite }
@@ -27,14 +28,15 @@ fn Easel.wipe(self, framing: Framing) {
 pub fn Easel.paint(self, framing: Framing, troupe: Troupe, angle: F64, sharpness: F64) {
   @wipe(framing)
   camera = framing.camera()
+  floor = floor_height(framing.size)
   ghosts = List.filled_by(troupe.twirlers.size, lane => ghost_of(troupe, lane))
   for lane, twirler in troupe.twirlers {
     (x, y) = framing.origin(lane)
     @pen.save()
     @pen.translate(x, y)
-    scenery.draw_spotlight(@pen, camera)
-    scenery.draw_turntable(@pen, camera, angle)
-    scenery.draw_shadow(@pen, camera, twirler.hem())
+    scenery.draw_spotlight(@pen, camera, floor)
+    scenery.draw_turntable(@pen, camera, floor, angle)
+    scenery.draw_shadow(@pen, camera, floor, twirler.hem())
     for owner, ghost in ghosts { ghost.draw(@pen, camera, :far, is_rival: owner != lane) }
     @stamp(twirler.picture(Camera { ..camera, scale: sharpness * camera.scale }), sharpness)
     for owner, ghost in ghosts { ghost.draw(@pen, camera, :near, is_rival: owner != lane) }

@@ -1,15 +1,15 @@
-// Draws what's round a skirt. Each function here has the pen's origin at the form's waist.
+// Draws what's round a skirt. Each function here has the pen's origin at the form's waist, and
+// `floor_height` is that of the turntable's top.
 import browser
 import math { tau }
 import vectors { vec3 }
-import ../physics/form { Point, floor_height, turn_by, turned }
+import ../physics/form { Point, turn_by, turned }
+import ../physics/turntable { turntable_radius }
 import ../picture/camera { Camera }
 
 pub type Pen = CanvasRenderingContext2D
 
-const turntable_radius = 0.3
-
-pub fn draw_spotlight(pen: Pen, camera: Camera) {
+pub fn draw_spotlight(pen: Pen, camera: Camera, floor_height: F64) {
   radius = 0.95 * camera.scale
   glow = pen.create_radial_gradient(0, 0, 0, 0, 0, radius)
   glow.add_color_stop(0, "rgb(255 222 180 / 0.36)")
@@ -27,7 +27,7 @@ pub fn draw_spotlight(pen: Pen, camera: Camera) {
 }
 
 // Brass studs round the rim show how fast the turntable is going.
-pub fn draw_turntable(pen: Pen, camera: Camera, angle: F64) {
+pub fn draw_turntable(pen: Pen, camera: Camera, floor_height: F64, angle: F64) {
   pen.fill_style = "#3d2619"
   for layer in 1..=4 {
     fill_disk(pen, camera, vec3(0.0, floor_height - 0.01 * F64(layer), 0.0), turntable_radius)
@@ -58,7 +58,7 @@ fn fill_disk(pen: Pen, camera: Camera, center: Point, radius: F64) {
 }
 
 // A few faint copies of the hem, each a little smaller, make a shadow with a soft edge.
-pub fn draw_shadow(pen: Pen, camera: Camera, hem: [Point]) {
+pub fn draw_shadow(pen: Pen, camera: Camera, floor_height: F64, hem: [Point]) {
   pen.fill_style = "rgb(16 9 20 / 0.13)"
   for size in [1.0, 0.95, 0.9] {
     trace_path(pen, camera, hem.map(point => vec3(point.x * size, floor_height, point.z * size)))

@@ -6,7 +6,7 @@ import ../rules/pattern { draft }
 import ./air
 import ./drape { drape, gravity }
 import ./folds
-import ./form { Point, Turn, forward_at, pushed_out, turn_by, turned }
+import ./form { Form, Point, Turn, forward_at, turn_by, turned }
 import ./links { Hinge, Link, hinges_of, links_of }
 import ./pose { Pose }
 import ./stitching { Stitching }
@@ -20,11 +20,12 @@ const ticks_per_drag = 4
 // This keeps a tick short. Any strain that's left over waits for the next.
 const max_landings = 16
 
-// Cloth this near to the axis is lying on the form, or on folds that are.
+// Cloth this near to the axis is lying on the standard form, or on folds that are.
 const contact_radius = 0.17
 
 pub type Cloth {
   pub readonly fitted: Fitted,
+  pub readonly form: Form,
   pub readonly grid: Grid,
   pub readonly rows: List<Row>,
   pub readonly pose: Pose,
@@ -52,6 +53,7 @@ pub fn Cloth.new(fitted: Fitted, stand: Turntable = Turntable {}) -> Cloth {
   folded = drape(weave.rows, stand.speed)
   var cloth = Cloth {
     fitted,
+    form: Form(fitted.size),
     grid: weave.grid,
     rows: weave.rows,
     pose: Pose(weave.rows),
@@ -129,7 +131,7 @@ fn Cloth.fly_freely(edit self, turn: Turn) {
 fn Cloth.land(edit self, turn: Turn) {
   for knot, target in @targets {
     before = copy @pose.points[knot]
-    @pose.place(knot, pushed_out(target, turn) else target)
+    @pose.place(knot, @form.pushed_out(target, turn) else target)
     @velocities[knot] += (@pose.points[knot] - before) * (1.0 / tick)
   }
 }
@@ -138,11 +140,12 @@ fn Cloth.land(edit self, turn: Turn) {
 // and most of all where the cloth is wound on the form.
 fn Cloth.rub(edit self, spin: F64) {
   for hinge in @hinges { Hinge { ..hinge, stiffness: 0.04 }.enforce(edit @velocities) }
+  contact = contact_radius + @form.hip_growth
   for knot, point in @pose.points {
     forward = forward_at(point)
     squared = forward.length_squared() + 1e-9
     slip = spin - @velocities[knot].dot(forward) / squared
-    is_touching = squared < contact_radius * contact_radius
+    is_touching = squared < contact * contact
     grip = if is_touching { 0.05 } else { 0.007 + min(0.0016 * slip.abs(), 0.03) }
     @velocities[knot] += forward * (slip * grip)
   }

@@ -22,7 +22,7 @@ pub fn read(cloth: Cloth) -> Reading {
   above_waist = mean(hem, point => point.y)
   Reading {
     width: 2.0 * mean_radius(widest_row(pose)),
-    height: above_waist - floor_height,
+    height: above_waist - floor_height(cloth.form.size),
     lift: 1.0 + above_waist / cloth.rows[last].drop,
     twist: twist_of(pose),
     waviness: length_round(hem) / (tau * mean_radius(hem)) - 1.0,

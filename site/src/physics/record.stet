@@ -3,7 +3,7 @@ import ../rules/cut { Fitted }
 import ../rules/grid { columns }
 import ./cloth { Cloth }
 import ./flare { is_allowed, never_wider_than_pattern_allows }
-import ./form { Point }
+import ./form { Form, Point }
 import ./measure { Reading }
 import ./pose { Pose }
 import ./turntable { Turntable }
@@ -12,8 +12,9 @@ import ./weave { waist_row }
 pub type Manner = hanging | swaying | rippling | floating | belling | wrapping
 
 // `limit` is the widest that the pattern allows.
-fn manner_of(reading: Reading, limit: F64) -> Manner {
-  if reading.twist.abs() > 0.7 and reading.width < max(0.6 * limit, 0.45) { return :wrapping }
+fn manner_of(reading: Reading, limit: F64, form: Form) -> Manner {
+  close_width = max(0.6 * limit, 0.45 + 2.0 * form.hip_growth)
+  if reading.twist.abs() > 0.7 and reading.width < close_width { return :wrapping }
   if reading.speed < 0.15 { return :hanging }
   if reading.width > 0.85 * limit and reading.waviness < 0.15 {
     return if reading.lift > 0.45 { :floating } else { :belling }
@@ -84,7 +85,7 @@ pub fn Record.observe(edit self, cloth: Cloth, stand: Turntable) {
 
   reading = measure.read(cloth)
   limit = 2.0 * (cloth.rows.map(row => row.reach).max() else panic("a skirt has rows"))
-  (@report.manner, @report.width) = (manner_of(reading, limit), reading.width)
+  (@report.manner, @report.width) = (manner_of(reading, limit, cloth.form), reading.width)
 
   // A hem that was trailing when the stand stopped has to catch up before it winds on.
   twist = reading.twist.abs()

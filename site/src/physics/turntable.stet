@@ -6,6 +6,9 @@ pub const tick = 1.0 / 600.0
 
 pub const top_speed = 2.0 * tau
 
+// This is in meters.
+pub const turntable_radius = 0.3
+
 const still_speed = 0.05
 
 const motor_push = 16.0

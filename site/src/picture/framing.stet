@@ -1,20 +1,28 @@
 // Fits the stands on the stage. Each has a lane of equal width, and all are at the same scale.
+import ../physics/form { floor_height, height_for }
+import ../physics/turntable { turntable_radius }
+import ../rules/measurements { Measurements }
 import ./camera { Camera }
 
-// Sizes are in CSS pixels, but `reach`, which is the widest skirt's in meters.
-pub data Framing { width: F64, height: F64, lanes: Int, reach: F64, tilt: F64 } where lanes > 0
+// Lengths are in CSS pixels, but `reach`, which is the widest skirt's in meters.
+pub data Framing { width: F64, height: F64, lanes: Int, reach: F64, tilt: F64, size: Measurements }
+  where lanes > 0
+
+// A narrow skirt still needs room for the turntable, which is wider than any form.
+fn Framing.radius(self) -> F64 { max(@reach, turntable_radius) }
 
 // How many meters of the picture are above the waist, and how many below.
 fn Framing.extent(self) -> (F64, F64) {
   (cosine, sine) = (@tilt.cos(), @tilt.sin())
-  above = max(0.56 * cosine, @reach * sine + 0.1 * cosine)
-  below = max(1.14 * cosine + 0.34 * sine, @reach * sine + 0.4 * cosine)
+  torso = max(height_for(@size, 0.56) * cosine, turntable_radius * sine + 0.3 * cosine)
+  above = max(torso, @radius() * sine + 0.1 * cosine)
+  below = max((0.06 - floor_height(@size)) * cosine + 0.34 * sine, @radius() * sine + 0.4 * cosine)
   (above + 0.07, below + 0.05)
 }
 
 pub fn Framing.camera(self) -> Camera {
   (above, below) = @extent()
-  lane_meters = 2.0 * @reach + 0.1
+  lane_meters = 2.0 * @radius() + 0.1
   Camera(@tilt, min(@width / F64(@lanes) / lane_meters, @height / (above + below)))
 }
 
@@ -25,7 +33,8 @@ pub fn Framing.origin(self, lane: Int) -> (F64, F64) {
   (x, (@height + (above - below) * @camera().scale) / 2.0)
 }
 
-// The camera glides to a new tilt or distance, but follows the canvas's size at once.
+// The camera glides to a new tilt or distance, but follows the canvas's size and the form's at
+// once.
 pub fn Framing.eased_toward(self, wanted: Framing, seconds: F64) -> Framing {
   Framing {
     ..wanted,

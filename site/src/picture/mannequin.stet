@@ -1,7 +1,8 @@
 // Draws the dress form: a linen body on wooden legs.
 import math { tau }
 import vectors { vec3 }
-import ../physics/form { Slice, Turn, floor_height, slice_at, turn_by, turned }
+import ../physics/form { Form, Slice, Turn, floor_height, height_for, turn_by, turned }
+import ../rules/measurements { Measurements }
 import ./surface { Finish, Spot, Surface }
 import ./texture { Color, Texture, color_of }
 
@@ -11,8 +12,13 @@ const linen = color_of(0xffeed6)
 const marking_tape = color_of(0xb59a7e)
 const wood = color_of(0xb9804e)
 
+// These heights are on the standard form.
 const neck_height = 0.46
+const thigh_height = -0.28
 const seat_height = -0.3
+const bust_height = 0.2
+
+const standard_neck_radius = 0.043
 
 // The cap and the knob on the neck, as (height, radius).
 const finial: List<(F64, F64)> = [
@@ -20,22 +26,29 @@ const finial: List<(F64, F64)> = [
   (0.483, 0.012), (0.477, 0.036), (0.468, 0.046),
 ]
 
-pub fn surfaces(angle: F64, hem_height: F64) -> List<Surface> {
+pub fn surfaces(form: Form, angle: F64, hem_height: F64) -> List<Surface> {
   turn = turn_by(angle)
-  cap = finial.map(((height, radius)) => Slice { height, half_width: radius, half_depth: radius })
-  legs = slices_between(seat_height + 0.02, floor_height, 10)
+  (neck, seat) = (height_for(form.size, neck_height), height_for(form.size, seat_height))
+  thickness = form.slice_at(neck).half_width / standard_neck_radius
+  cap = finial.map(((height, radius)) => Slice {
+    height: height_for(form.size, height),
+    half_width: radius * thickness,
+    half_depth: radius * thickness,
+  })
+
+  legs = slices_between(form, height_for(form.size, thigh_height), floor_height(form.size), 10)
   [
-    tube(cap + slices_between(neck_height, seat_height, 30), turn, none),
+    tube(cap + slices_between(form, neck, seat, 30), turn, none),
     tube(legs, turn, -1.0),
     tube(legs, turn, 1.0),
   ].map(part => shaded(part, hem_height))
 }
 
 // Each slice is blended with those near it, to round off the form's corners.
-fn slices_between(top: F64, bottom: F64, gaps: Size) -> List<Slice> {
+fn slices_between(form: Form, top: F64, bottom: F64, gaps: Size) -> List<Slice> {
   List.filled_by(gaps + 1, step => {
     height = top + (bottom - top) * F64(step) / F64(gaps)
-    (above, below) = (slice_at(height + 0.012), slice_at(height - 0.012))
+    (above, below) = (form.slice_at(height + 0.012), form.slice_at(height - 0.012))
     Slice {
       height,
       half_width: (above.half_width + below.half_width) / 2.0,
@@ -74,15 +87,22 @@ fn shaded(take surface: Surface, hem_height: F64) -> Surface {
   surface
 }
 
-pub fn covering() -> Texture {
-  var texture = Texture(floor_height, 64)
-  texture.extend(finial[0].0, 4, color_at)
+pub fn covering(size: Measurements) -> Texture {
+  var texture = Texture(floor_height(size), 64)
+  texture.extend(
+    height_for(size, finial[0].0),
+    4,
+    (across, height) => color_at(size, across, height),
+  )
   texture
 }
 
 // Tapes mark the body's quarters and its bust line, which shows that it's turning.
-fn color_at(across: F64, height: F64) -> Color? {
-  if height > neck_height or height < seat_height + 0.02 { return wood }
-  is_taped = (across - 0.5).abs() > 0.485 or (height - 0.2).abs() < 0.003
+fn color_at(size: Measurements, across: F64, height: F64) -> Color? {
+  if height > height_for(size, neck_height) or height < height_for(size, thigh_height) {
+    return wood
+  }
+
+  is_taped = (across - 0.5).abs() > 0.485 or (height - height_for(size, bust_height)).abs() < 0.003
   if is_taped { marking_tape } else { linen }
 }

@@ -7,6 +7,13 @@ pub fn size_of(waist_cm: Int, hips_cm: Int, to_floor_cm: Int) -> Measurements {
   Measurements.of(waist_cm, hips_cm, to_floor_cm) else panic("that isn't a size")
 }
 
+// The corners of the range of sizes, from the smallest to the largest.
+pub fn extreme_sizes() -> List<Measurements> {
+  [(50, 50), (50, 95), (130, 130), (115, 160), (130, 160)].flat_map(((waist_cm, hips_cm)) => {
+    [size_of(waist_cm, hips_cm, 70), size_of(waist_cm, hips_cm, 125)]
+  })
+}
+
 pub fn tier(shape: Shape, depth_cm: Depth, fullness: Fullness = 100) -> Tier {
   Tier { shape, depth_cm, fullness }
 }
