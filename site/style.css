@@ -28,6 +28,7 @@ input[type="range"] { accent-color: var(--brass); min-width: 0 }
 
 h2 { font: 1.2rem var(--font-heading); color: #fff3e0; letter-spacing: 0 }
 h2 small, .note { font: 0.8rem/1.4 var(--font-sans); color: var(--faint) }
+.note.taken-up { color: var(--brass) }
 
 /* These match the dyes in rules/outfit.stet. */
 .dye-scarlet { --dye: #e8323f }

@@ -7,6 +7,7 @@ import ../rules/pattern { Pattern, draft, grams }
 import ../rules/seams { seams_of }
 import ./piece { Piece, width_mm }
 import ./results
+import ./tier_editor { TakenUp }
 import ./wardrobe { Lane }
 import ./wording { instruction, length, measured }
 
@@ -37,6 +38,7 @@ view Pieces(lane: Lane) {
 
   <div class="pattern dye-{@skirt.coloring.dye.name}">
     <h3>{wardrobe.name_in(lane)}</h3>
+    <TakenUp lane={lane}/>
     for index, panel in @pattern.tiers() key index {
       percent = 100.0 * width_mm(panel, @pattern.count) / @table_mm
       <p class="note">{instruction(panel, @pattern)}</p>

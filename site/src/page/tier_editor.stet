@@ -1,16 +1,17 @@
-// The controls for a skirt's tiers.
+// The controls for a skirt's tiers, which show the lengths as they're sewn.
 import icons { Icon }
 import ../rules/pattern { Panel }
-import ../rules/tiers { Shape, Tier, max_length_cm, max_tiers, min_depth_cm }
+import ../rules/tiers { Shape, Tier, max_tiers, min_depth_cm }
 import ./piece { Piece }
-import ./wardrobe
+import ./wardrobe { Lane }
 import ./wording
 
 pub view TierEditor() {
-  live tiers = wardrobe.outfit.cut.tiers
+  live tiers = wardrobe.skirt.fitted.cut.tiers
 
   <section tabindex="-1">
-    <h2>"Tiers " <small>"{@tiers.length_cm()} cm long, of at most {max_length_cm}"</small></h2>
+    <h2>"Tiers " <small>"{@tiers.length_cm()} cm long, of at most {wardrobe.longest_cm}"</small></h2>
+    <TakenUp lane={wardrobe.selected}/>
     for index, tier in @tiers.list key index { <TierCard index={index} tier={tier}/> }
     <button disabled={@tiers.list.size == max_tiers} on.click={wardrobe.add_tier()}>
       <Icon name={icons.plus}/>"Add a tier"
@@ -18,8 +19,14 @@ pub view TierEditor() {
   </section>
 }
 
+pub view TakenUp(lane: Lane) {
+  live cm = wardrobe.taken_up_cm(lane)
+
+  if @cm > 0 { <p class="note taken-up">"Taken up by {@cm} cm to clear the floor."</p> }
+}
+
 view TierCard(index: Size, tier: Tier) {
-  live cut = wardrobe.outfit.cut
+  live cut = wardrobe.skirt.fitted.cut
   live number = index + 1
 
   if index >= @cut.tiers.list.size { return }
@@ -41,7 +48,7 @@ view TierCard(index: Size, tier: Tier) {
         <button
           aria-label="{shape.label} for tier {@number}"
           aria-pressed={shape == tier.shape}
-          on.click={wardrobe.set_tier(index, Tier { ..tier, shape })}
+          on.click={wardrobe.restyle_tier(index, shape, tier.fullness)}
         >
           <Piece panel={Panel { shape, top: 170, depth: 400 }} count={6}/>
           {shape.label}
@@ -54,9 +61,9 @@ view TierCard(index: Size, tier: Tier) {
         type="range"
         aria-label="Length of tier {@number}"
         min={min_depth_cm}
-        max={@cut.tiers.room_for(index)}
+        max={@cut.tiers.room_for(index, wardrobe.longest_cm)}
         value={tier.depth_cm}
-        on.input={wardrobe.set_tier(index, Tier { ..tier, depth_cm: value })}
+        on.input={wardrobe.set_depth(index, value)}
       />
       <span>"{tier.depth_cm} cm"</span>
     </label>
@@ -69,7 +76,7 @@ view TierCard(index: Size, tier: Tier) {
         max="250"
         step="5"
         value={tier.fullness}
-        on.input={wardrobe.set_tier(index, Tier { ..tier, fullness: value })}
+        on.input={wardrobe.restyle_tier(index, tier.shape, value)}
       />
       <span>"× {(F64(tier.fullness) / 100.0).to_fixed(2)}"</span>
     </label>

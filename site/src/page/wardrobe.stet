@@ -8,7 +8,7 @@ import ../rules/measurements { standard_size }
 import ../rules/names { names_of }
 import ../rules/outfit { Dye, Outfit, Print, Skirt }
 import ../rules/presets { Preset, preset_with }
-import ../rules/tiers { Tier }
+import ../rules/tiers { Depth, Fullness, Shape }
 
 pub table Lane | label: Str | usual: Preset {
   left         | "Left"     | :swing
@@ -28,8 +28,13 @@ pub live lanes: List<Lane> = Lane.all.filter(lane => @is_comparing or lane == @s
 pub live shown: List<Skirt> = @lanes.map(lane => @skirts[Int(lane)])
 pub live outfit = @outfits[Int(@selected)]
 pub live skirt = @skirts[Int(@selected)]
+pub live longest_cm = @skirt.fitted.size.longest_skirt_cm()
 
 pub fn name_in(lane: Lane) -> Text { names_of(@outfits[0].cut, @outfits[1].cut)[Int(lane)] }
+
+pub fn taken_up_cm(lane: Lane) -> Int {
+  @outfits[Int(lane)].cut.tiers.length_cm() - @skirts[Int(lane)].fitted.cut.tiers.length_cm()
+}
 
 pub fn select(lane: Lane) { @selected = lane }
 
@@ -67,11 +72,13 @@ pub action wear(preset: Preset) {
   }
 }
 
-pub fn add_tier() { remake(@selected, worn => worn.cut.tiers.add_ruffle()) }
+pub fn add_tier() { remake(@selected, worn => worn.cut.tiers.add_ruffle(@longest_cm)) }
 
-pub fn remove_tier(index: Size) { remake(@selected, worn => worn.cut.tiers.remove(index)) }
+pub fn remove_tier(index: Size) { remake(@selected, worn => worn.cut.tiers.remove(index, @longest_cm)) }
 
-pub fn set_tier(index: Size, tier: Tier) { adjust(worn => worn.cut.tiers.set(index, tier)) }
+pub fn restyle_tier(index: Size, shape: Shape, fullness: Fullness) { adjust(worn => worn.cut.tiers.restyle(index, shape, fullness)) }
+
+pub fn set_depth(index: Size, depth_cm: Depth) { adjust(worn => worn.cut.tiers.set_depth(index, depth_cm, @longest_cm)) }
 
 pub fn set_panels(panels: PanelCount) { adjust(worn => worn.cut.panels = panels) }
 

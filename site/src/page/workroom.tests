@@ -61,3 +61,27 @@ test "a dye colors the skirt on the stage" {
   tab.click("Cornflower")
   expect [hue_at(tab, 0.25), hue_at(tab, 0.75)] == ["blue", "green"]
 }
+
+test "a skirt that's too long is taken up, and says so with its tiers and with its pieces" {
+  set_time_limit(120s)
+  tab = open_still("/?left=4-denim-coins-jade-solid-circle.112.100")
+  expect tab.value("Length of tier 1") == "95" and tab.is_visible("95 cm long, of at most 95")
+  expect text_of(tab, ".workroom .taken-up") == "Taken up by 17 cm to clear the floor."
+  expect tab.texts(css(".pattern:first-child p")) == [
+    "Taken up by 17 cm to clear the floor.",
+    "Cut 4: 95 cm long, 16.8 cm along the top, 166.1 cm along the bottom",
+  ]
+
+  tab.click("Right skirt")
+  expect tab.count(css(".workroom .taken-up")) == 0 and tab.count(css(".pattern .taken-up")) == 1
+}
+
+test "a chosen length outlasts a change of shape or gather, but not of length" {
+  set_time_limit(120s)
+  tab = open_still("/?left=4-denim-coins-jade-solid-circle.112.100")
+  tab.click("Gore for tier 1")
+  tab.type("Gather of tier 1", "150")
+  expect tab.address().contains("-gore.112.150&")
+  tab.type("Length of tier 1", "94")
+  expect tab.address().contains("-gore.94.150&") and tab.count(css(".taken-up")) == 0
+}

@@ -265,7 +265,7 @@ pub fn random_cut(seed: Int, least_fullness: Int = 40) -> Fitted {
     size: standard_size,
   }
 
-  sample.fitted()
+  sample.cut(longest_cm: sample.size.longest_skirt_cm()).fitted_to(sample.size)
 }
 
 test "cuts that are chosen at random survive it too" {

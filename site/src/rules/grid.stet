@@ -19,7 +19,7 @@ pub spec fn Grid.fits(self, pattern: Pattern) -> Bool {
     and @seam_rows[0] == 0
     and @seam_rows[1] == 1
     and every ring in 1..@seam_rows.size {
-      0 <= @seam_rows[ring - 1] < @seam_rows[ring] <= 22 * ring
+      0 <= @seam_rows[ring - 1] < @seam_rows[ring] <= 25 * ring
     }
 }
 

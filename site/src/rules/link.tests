@@ -7,6 +7,7 @@ test "any outfit reads back as it was written" (sample: AnyCut, coloring: Colori
 
 test "a link to a skirt that can't be made is refused" {
   expect parse("4-cotton-lace-jade-dots-circle.60.100") is not none
+  expect parse("4-cotton-lace-jade-dots-circle.112.100") is not none
   expect parse(
     each(
       "",
@@ -15,6 +16,8 @@ test "a link to a skirt that can't be made is refused" {
       "4-tweed-lace-jade-dots-circle.60.100",
       "4-cotton-lace-jade-dots-circle.60",
       "4-cotton-lace-jade-dots-circle.60.999",
+      "4-cotton-lace-jade-dots-circle.113.100",
+      "4-cotton-lace-jade-dots-circle.60.100-gore.53.100",
       "4-cotton-lace-jade-dots-circle.60.100-gore.60.100",
     )
   ) is none

@@ -11,14 +11,14 @@ const max_hips_over_waist_cm = 45
 
 // A longer skirt would drag on the stand's turntable.
 const floor_clearance_cm = 13
+pub const max_length_cm = max_to_floor_cm - floor_clearance_cm
 
 pub type Waist = Int where min_waist_cm <= it <= max_waist_cm
 pub type Hips = Int where min_hips_cm <= it <= max_hips_cm
 pub type WaistToFloor = Int where min_to_floor_cm <= it <= max_to_floor_cm
 
 // The length of the longest skirt at some size.
-pub type Longest = Int
-  where min_to_floor_cm - floor_clearance_cm <= it <= max_to_floor_cm - floor_clearance_cm
+pub type Longest = Int where min_to_floor_cm - floor_clearance_cm <= it <= max_length_cm
 
 pub data Measurements { waist_cm: Waist, hips_cm: Hips, to_floor_cm: WaistToFloor }
   where 0 <= hips_cm - waist_cm <= max_hips_over_waist_cm

@@ -1,6 +1,6 @@
 // Drafts the flat pattern pieces for a cut, at a dancer's size. Lengths here are whole millimeters.
 import ./cut { Fitted, PanelCount }
-import ./measurements { Measurements, standard_size }
+import ./measurements { Measurements, max_length_cm, standard_size }
 import ./tiers { Shape, Tier, max_tiers }
 
 pub const waistband_mm = 30
@@ -12,7 +12,7 @@ const standard_hip_drop_mm = 168
 // A flat piece of cloth, which is the same on the left and the right. `top` is its top edge's
 // length, whose limit keeps the arithmetic in range, and is more than any cut needs.
 pub data Panel { shape: Shape, top: Int, depth: Int }
-  where 0 < top <= 1_000_000 and 0 < depth <= 950
+  where 0 < top <= 1_000_000 and 0 < depth <= max_length_cm * 10
 
 // Each ring is `count` copies of one panel. The first ring is the waistband, and the tiers follow.
 pub data Pattern { count: PanelCount, rings: List<Panel> } where 2 <= rings.size <= max_tiers + 1
@@ -20,7 +20,7 @@ pub data Pattern { count: PanelCount, rings: List<Panel> } where 2 <= rings.size
 // How much wider than its top a panel is, `down` from there. This rounds up, as the need to clear
 // the form does, or a circle would be gathered by a millimeter for no reason.
 fn spread(shape: Shape, depth: Int, count: PanelCount, down: Int) -> Int {
-  require 0 <= down <= depth and 0 < depth <= 950
+  require 0 <= down <= depth and 0 < depth <= max_length_cm * 10
   claim 0 <= result <= 4000
 
   (down * shape.sweep / 1000 + down * down * down * shape.kick / (depth * depth)).ceil_div(count)

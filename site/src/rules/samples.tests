@@ -1,5 +1,5 @@
 import ./cut { Cut, Fabric, Fitted, PanelCount, Trim }
-import ./measurements { Measurements, standard_size }
+import ./measurements { Longest, Measurements, max_length_cm, standard_size }
 import ./presets { Preset }
 import ./tiers { Depth, Fullness, Shape, Tier, Tiers }
 
@@ -39,12 +39,14 @@ pub data AnyCut {
   size: Measurements,
 }
 
-pub fn AnyCut.cut(self) -> Cut {
+pub fn AnyCut.cut(self, longest_cm: Longest = max_length_cm) -> Cut {
   tiers = Tiers.of([@first]) else panic("any tier makes a skirt")
   var cut = Cut { tiers, panels: @panels, fabric: @fabric, trim: @trim }
   for next in @more {
-    cut.tiers.add_ruffle()
-    cut.tiers.set(cut.tiers.list.size - 1, next)
+    cut.tiers.add_ruffle(longest_cm)
+    last = cut.tiers.list.size - 1
+    cut.tiers.restyle(last, next.shape, next.fullness)
+    cut.tiers.set_depth(last, next.depth_cm, longest_cm)
   }
 
   cut

@@ -1,11 +1,8 @@
 // The tiers of a skirt, from the waist down, as the dancer chooses them.
-import ./measurements { Longest }
+import ./measurements { Longest, max_length_cm }
 
 pub const max_tiers = 4
 pub const min_depth_cm = 8
-
-// A longer skirt would drag on the stand's turntable.
-pub const max_length_cm = 95
 
 // How a ring of panels widens on the way down. `sweep` is the angle that the ring covers when it's
 // laid flat, in thousandths of a radian. `kick` is extra width that comes only near the bottom, as
@@ -97,50 +94,78 @@ fn deepest(tiers: [Tier]) -> Size {
   found
 }
 
-// The deepest that a tier can be while the others stay as they are.
-pub fn Tiers.room_for(self, index: Size) -> Int {
+// The deepest that a tier can be while the others stay as they're sewn.
+pub fn Tiers.room_for(self, index: Size, longest_cm: Longest) -> Int {
   require index < @list.size
 
-  max_length_cm - @length_cm() + @list[index].depth_cm
+  sewn = @taken_up(longest_cm)
+  longest_cm - sewn.length_cm() + sewn.list[index].depth_cm
 }
 
-// Replaces a tier, and shortens the new one if the skirt would otherwise be too long.
-pub fn Tiers.set(edit self, index: Size, tier: Tier) {
+// Changes a tier's shape and gather, and leaves every length as it was chosen.
+pub fn Tiers.restyle(edit self, index: Size, shape: Shape, fullness: Fullness) {
   require index < @list.size
   claim never panics
   claim @list.size == old @list.size
-  claim every other, was in old @list { other == index or @list[other] == was }
-  claim @list[index].shape == tier.shape and @list[index].fullness == tier.fullness
-  claim @list[index] == tier
-    or (@list[index].depth_cm < tier.depth_cm and @length_cm() == max_length_cm)
+  claim every other, was in old @list {
+    @list[other] == if other == index { Tier { ..was, shape, fullness } } else { was }
+  }
 
-  depth_cm = min(tier.depth_cm, @room_for(index))
-  @list[index] = Tier { ..tier, depth_cm }
+  @list[index] = Tier { ..@list[index], shape, fullness }
+}
+
+// Makes a tier as deep as is asked, or as there's room for. Like the changes below, this starts
+// from the lengths as sewn, and the result is then the dancer's choice.
+pub fn Tiers.set_depth(edit self, index: Size, depth_cm: Depth, longest_cm: Longest) {
+  require index < @list.size
+
+  spec sewn = (old self).taken_up(longest_cm).list
+  spec allowed = min(depth_cm, longest_cm - length_of(sewn) + sewn[index].depth_cm)
+  claim never panics
+  claim if allowed == sewn[index].depth_cm {
+    @list == old @list
+  } else {
+    @list.size == sewn.size and @length_cm() <= longest_cm and every other, was in sewn {
+      now = @list[other]
+      now.shape == was.shape
+        and now.fullness == was.fullness
+        and now.depth_cm == if other == index { allowed } else { was.depth_cm }
+    }
+  }
+
+  var changed = @taken_up(longest_cm)
+  fitting_cm = min(depth_cm, @room_for(index, longest_cm))
+  if fitting_cm == changed.list[index].depth_cm { return }
+  changed.list[index].depth_cm = fitting_cm
+  self = changed
 }
 
 const ruffle = Tier { shape: :rectangle, depth_cm: 18, fullness: 160 }
 
 // Adds a gathered ruffle at the hem. If there's no room for it, it's taken up along with the rest.
-pub fn Tiers.add_ruffle(edit self) {
+pub fn Tiers.add_ruffle(edit self, longest_cm: Longest) {
   claim never panics
   claim if old @list.size == max_tiers {
     @list == old @list
   } else {
-    is_taken_up(@list, old @list + [ruffle], max_length_cm)
+    is_taken_up(@list, (old self).taken_up(longest_cm).list + [ruffle], longest_cm)
   }
 
   if @list.size == max_tiers { return }
-  self = shortened(@list + [ruffle], max_length_cm)
+  self = shortened(@taken_up(longest_cm).list + [ruffle], longest_cm)
 }
 
 // The only tier can't be removed.
-pub fn Tiers.remove(edit self, index: Size) {
+pub fn Tiers.remove(edit self, index: Size, longest_cm: Longest) {
+  spec sewn = (old self).taken_up(longest_cm).list
   claim never panics
-  claim if old @list.size > 1 and index < old @list.size {
-    @list == (old @list)[..index] + (old @list)[index + 1..]
+  claim if sewn.size > 1 and index < sewn.size {
+    @list == sewn[..index] + sewn[index + 1..]
   } else {
     @list == old @list
   }
 
-  if @list.size > 1 and index < @list.size { _ = @list.remove(index) }
+  if @list.size == 1 or index >= @list.size { return }
+  self = @taken_up(longest_cm)
+  _ = @list.remove(index)
 }
