@@ -150,9 +150,14 @@ hgroup p { color: var(--faint) }
 .tier header { display: flex; align-items: center; justify-content: space-between }
 .tier h3 { font-size: 0.85rem }
 
-.slider { display: grid; grid-template-columns: 3rem 1fr 3rem; gap: 0.5rem; align-items: center; font-weight: 400 }
-.slider > * { grid-column: auto }
-.slider span { text-align: end; font-variant-numeric: tabular-nums; white-space: nowrap }
+.fitting { padding: 0.9rem 1.1rem; border-bottom: 1px solid var(--line) }
+.fitting h2 { margin: 0 }
+.fitting header { display: flex; align-items: center; justify-content: space-between }
+
+.slider, .tape { display: grid; grid-template-columns: 3rem 1fr 3rem; gap: 0.5rem; align-items: center; font-weight: 400 }
+.tape { grid-template-columns: 6.2rem 1fr 3.4rem }
+:is(.slider, .tape) > * { grid-column: auto }
+:is(.slider, .tape) span { text-align: end; font-variant-numeric: tabular-nums; white-space: nowrap }
 
 /* The cutting table, whose heading shows under the theater. */
 

@@ -1,4 +1,4 @@
-// Copies a link to both outfits, and says when one that was followed is damaged.
+// Copies a link to both outfits and the size, and says when one that was followed is damaged.
 import browser
 import icons { Icon }
 import router
@@ -12,13 +12,17 @@ task report_damage {
       toasts.show("The link’s {lane.name} skirt couldn’t be read, so here is {lane.usual.label}.")
     }
   }
+
+  if router.query("size") is some(text) and link.parse_size(text) is none {
+    toasts.show("The link’s size couldn’t be read, so here is the standard size.")
+  }
 }
 
 action copy_link() {
   skip if running
 
   // The address names no skirts until one has been changed.
-  router.replace(wardrobe.address_with(wardrobe.selected, wardrobe.outfit))
+  router.replace(wardrobe.address_of(wardrobe.outfits, wardrobe.size))
   if await Clipboard.write("{window.origin}{router.url}") {
     toasts.show("A link to both skirts has been copied.", kind: :success)
   } else {

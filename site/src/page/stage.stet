@@ -89,6 +89,6 @@ fn framing_for(canvas: HTMLCanvasElement) -> Framing {
     lanes: wardrobe.shown.size,
     reach: @reach,
     tilt: @seat.tilt,
-    size: wardrobe.skirt.fitted.size,
+    size: wardrobe.size,
   }
 }

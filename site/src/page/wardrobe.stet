@@ -1,10 +1,11 @@
-// The two outfits, and which of them is being worked on. The outfits are kept only in the page's
-// address, so a reload, a link and Back all bring them back.
+// The dancer's size, her two outfits, and which of them is being worked on. The size and the
+// outfits are kept only in the page's address, so a reload, a link and Back all bring them
+// back.
 import router
 import widgets/toasts
 import ../rules/cut { Fabric, PanelCount, Trim }
 import ../rules/link
-import ../rules/measurements { standard_size }
+import ../rules/measurements { Measurements, standard_size }
 import ../rules/names { names_of }
 import ../rules/outfit { Dye, Outfit, Print, Skirt }
 import ../rules/presets { Preset, preset_with }
@@ -18,17 +19,19 @@ pub table Lane | label: Str | usual: Preset {
 pub var selected = Lane.left
 pub var is_comparing = true
 
+pub live size = link.parse_size(router.query("size") else "") else standard_size
+
 pub live outfits: List<Outfit> =
   Lane.all.map(lane => link.parse(router.query(lane.name) else "") else lane.usual.outfit())
 
 // The outfits are as the dancer chose them, and these are as they're sewn.
-pub live skirts: List<Skirt> = @outfits.map(outfit => outfit.sewn_for(standard_size))
+pub live skirts: List<Skirt> = @outfits.map(outfit => outfit.sewn_for(@size))
 
 pub live lanes: List<Lane> = Lane.all.filter(lane => @is_comparing or lane == @selected)
 pub live shown: List<Skirt> = @lanes.map(lane => @skirts[Int(lane)])
 pub live outfit = @outfits[Int(@selected)]
 pub live skirt = @skirts[Int(@selected)]
-pub live longest_cm = @skirt.fitted.size.longest_skirt_cm()
+pub live longest_cm = @size.longest_skirt_cm()
 
 pub fn name_in(lane: Lane) -> Text { names_of(@outfits[0].cut, @outfits[1].cut)[Int(lane)] }
 
@@ -40,11 +43,22 @@ pub fn select(lane: Lane) { @selected = lane }
 
 pub fn compare(is_on: Bool) { @is_comparing = is_on }
 
+pub fn address_of(both: [Outfit], worn_by: Measurements) -> Href {
+  "?left={link.write(both[0])}&right={link.write(both[1])}&size={link.write_size(worn_by)}"
+}
+
 // The address of the page with `worn` on one form, and the other as it is.
-pub fn address_with(lane: Lane, worn: Outfit) -> Href {
+fn address_with(lane: Lane, worn: Outfit) -> Href {
   var both = copy @outfits
   both[Int(lane)] = worn
-  "?left={link.write(both[0])}&right={link.write(both[1])}"
+  address_of(both, @size)
+}
+
+pub fn set_size(new_size: Measurements) { router.replace(address_of(@outfits, new_size)) }
+
+// This changes all three measurements, so it's a step that the browser's Back undoes.
+pub fn restore_standard_size() {
+  if @size != standard_size { router.step(address_of(@outfits, standard_size)) }
 }
 
 // Changes one setting, which its own control can change back.

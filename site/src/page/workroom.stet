@@ -3,11 +3,13 @@ import widgets/tabs
 import ../rules/cut { Fabric, Trim, panel_counts }
 import ../rules/outfit { Dye, Print }
 import ../rules/presets { Preset, preset_with }
+import ./fitting { Fitting }
 import ./tier_editor { TierEditor }
 import ./wardrobe { Lane }
 
 pub view Workroom() {
   <aside class="workroom" aria-label="Workroom">
+    <Fitting/>
     <header>
       <tabs.Tabs
         id="skirts"
