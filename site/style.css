@@ -146,6 +146,11 @@ hgroup p { color: var(--faint) }
 .shapes button { height: 2.5rem; gap: 0.3rem; justify-content: start }
 .shapes .piece { flex: none; width: 2.2rem; height: 1.6rem }
 
+/* This fits in the gap under the heading, or a length's slider would jump as it was dragged. */
+.tiers > :is(h2, .taken-up) { grid-area: 1 / 1 }
+.tiers > h2 { margin-bottom: 0.9rem }
+.tiers > .taken-up { place-self: end; margin-block: 0 -0.25rem }
+
 .tier { display: grid; gap: 0.45rem; padding: 0.6rem; border: 1px dashed var(--line); border-radius: 0.6rem }
 .tier header { display: flex; align-items: center; justify-content: space-between }
 .tier h3 { font-size: 0.85rem }

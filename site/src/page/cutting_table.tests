@@ -1,13 +1,7 @@
 import test_tabs { BrowserTab, css, wait }
-import ./visit { number_in, open_still, text_of }
+import ./visit { line, nudge, number_in, open_still, text_of }
 
 with test_tabs
-
-fn line(tab: BrowserTab, measure: Str) -> List<Text> {
-  cells = tab.texts(css("tbody :is(th, td)"))
-  at = cells.find(measure) else panic("the table has no such line")
-  cells[at + 1..at + 3]
-}
 
 fn degrees_wound(tab: BrowserTab) -> List<Int> {
   line(tab, "Wound on after a stop").map(text => number_in(text.replace("°", "")))
@@ -126,16 +120,6 @@ test "a skirt that's shown alone has the table to itself" {
   expect text_of(tab, "thead th") == "Measure | Ballroom"
     and text_of(tab, ".pattern h3") == "Ballroom"
   expect tab.is_visible("9.7 m")
-}
-
-// Turns the stand by about a degree, once the skirts have come to rest.
-fn nudge(tab: BrowserTab) {
-  wait(4s)
-  tab.point_at(css("canvas"), 400.0, 200.0)
-  tab.pointer_down()
-  tab.point_at(css("canvas"), 402.0, 200.0)
-  wait(1s)
-  tab.pointer_up()
 }
 
 test "a hem that has hardly moved is reported at the height where it hangs" {

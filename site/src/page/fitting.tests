@@ -1,5 +1,5 @@
 import test_tabs { BrowserTab, css, wait }
-import ./visit { open_still, text_of }
+import ./visit { line, nudge, number_in, open_still, text_of }
 
 with test_tabs
 
@@ -118,4 +118,109 @@ test "a link whose size can't be read says so, and opens its skirts at the stand
     tab.visit("{skirt}&size={size}")
     expect not tab.is_visible(message) and size_on(tab) == size
   }
+}
+
+// The lengths on the tiers' sliders, for the skirt that's being worked on.
+fn lengths_on(tab: BrowserTab) -> List<Int> {
+  List.filled_by(
+    tab.count(css(".tier")),
+    index => number_in(tab.value("Length of tier {index + 1}")),
+  )
+}
+
+test "a costume that's taken up keeps its name, and gets its lengths back as she grows" {
+  set_time_limit(120s)
+  tab = open_still("/?size=56.70.70")
+  for label in ["Right skirt", "Dervish", "Left skirt", "Prairie"] { tab.click(label) }
+  expect text_of(tab, ".pattern h3") == "Prairie | Dervish"
+  expect tab.attribute("Prairie", "aria-pressed") == "true" and not tab.is_visible("Undo")
+  expect lengths_on(tab) == [19, 19, 19] and tab.is_visible("57 cm long, of at most 57")
+  expect text_of(tab, ".workroom .taken-up") == "Taken up by 15 cm to clear the floor."
+  expect tab.texts(css(".pattern p")) == [
+    "Taken up by 15 cm to clear the floor.",
+    "Cut 4: 19 cm long, 28.0 cm along the top, 28.0 cm along the bottom",
+    "Cut 4: 19 cm long, 49.0 cm along the top, 49.0 cm along the bottom",
+    "Cut 4: 19 cm long, 85.7 cm along the top, 85.7 cm along the bottom",
+    "Taken up by 35 cm to clear the floor.",
+    "Cut 12: 57 cm long, 4.7 cm along the top, 34.6 cm along the bottom",
+  ]
+
+  tab.type("Waist to floor", "75")
+  expect lengths_on(tab) == [20, 21, 21]
+  for label in ["Right skirt", "Velvet 300 g/m²"] { tab.click(label) }
+  tab.reload()
+  tab.type("Waist to floor", "108")
+  expect lengths_on(tab) == [22, 24, 26] and tab.count(css(".taken-up")) == 0
+  tab.click("Right skirt")
+  expect lengths_on(tab) == [92] and tab.count(css(".taken-up")) == 0
+}
+
+test "adding or removing a tier, or changing its length, makes the sewn lengths her choice" {
+  set_time_limit(120s)
+  (to_floor, button, lengths) = each(
+    (70, "Add a tier", [14, 14, 14, 15][..]),
+    (75, "Remove tier 2", [20, 21][..]),
+    (75, "", [15, 21, 21][..]),
+  )
+  tab = open_still("/?size=56.70.{to_floor}")
+  tab.click("Prairie")
+  if button.is_empty() { tab.type("Length of tier 1", "15") } else { tab.click(button) }
+  expect lengths_on(tab) == lengths and tab.count(css(".workroom .taken-up")) == 0
+  expect text_of(tab, ".pattern h3") == "Left skirt | Ballroom"
+  tab.type("Waist to floor", "108")
+  expect lengths_on(tab) == lengths
+}
+
+test "a length's slider stays under the hand when its skirt stops being taken up" {
+  set_time_limit(120s)
+  tab = open_still("/?size=56.70.70")
+  for width in [1280, 320] {
+    tab.resize(width, 800)
+    tab.click("Dervish")
+    before = tab.bounding_box("Length of tier 1").y - tab.bounding_box("Dervish").y
+    tab.type("Length of tier 1", "50")
+    expect (tab.bounding_box("Length of tier 1").y - tab.bounding_box("Dervish").y).is_near(
+      before,
+      1.0,
+    )
+  }
+}
+
+// Whether the form or its cloth is on any edge of the stage, or where the two lanes meet.
+fn is_cropped(tab: BrowserTab) -> Bool {
+  stage = tab.bounding_box(css("canvas"))
+  List.filled_by(20, step => F64(step) / 20.0).any(share => {
+    (x, y) = (share * stage.width / 2.0, share * stage.height)
+    [(x, 1.0), (x, stage.height - 2.0), (1.0, y), (stage.width / 2.0, y)].any(((across, down)) => {
+      tab.color_at(css("canvas"), across, down).a == 255
+    })
+  })
+}
+
+test "the longest skirt on the largest form stays within its pattern, the stage and the floor" {
+  set_time_limit(240s)
+  tab = open_still("/?left=4-denim-coins-jade-solid-circle.112.100&size=130.160.125")
+  expect text_of(tab, ".pattern:first-child p")
+    == "Cut 4: 112 cm long, 32.5 cm along the top, 208.5 cm along the bottom"
+  expect tab.texts(css(".limit"))[0] == "265 cm"
+  tab.type("Turns a minute", "120")
+  wait(3s)
+  expect not is_cropped(tab)
+  tab.click("Stop dead")
+  for _ in 0..3 {
+    wait(400ms)
+    expect not is_cropped(tab)
+  }
+
+  expect 250 < number_in(tab.texts(css(".widest"))[0]) <= 265
+
+  // Once it's at rest, a nudge measures where its hem hangs.
+  wait(8s)
+  expect tab.texts(css(".caption em"))[0] == "hangs"
+  tab.click("Clear outlines")
+  nudge(tab)
+  expect 11 <= number_in(line(tab, "Highest hem, from the turntable")[0]) < 20
+
+  tab.visit("/?left=4-denim-coins-jade-solid-circle.113.100&size=130.160.125")
+  expect tab.is_visible("The link’s left skirt couldn’t be read, so here is Swing.")
 }

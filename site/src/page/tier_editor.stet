@@ -9,7 +9,7 @@ import ./wording
 pub view TierEditor() {
   live tiers = wardrobe.skirt.fitted.cut.tiers
 
-  <section tabindex="-1">
+  <section class="tiers" tabindex="-1">
     <h2>"Tiers " <small>"{@tiers.length_cm()} cm long, of at most {wardrobe.longest_cm}"</small></h2>
     <TakenUp lane={wardrobe.selected}/>
     for index, tier in @tiers.list key index { <TierCard index={index} tier={tier}/> }

@@ -26,3 +26,20 @@ pub fn hue_at(tab: BrowserTab, share: F64) -> Str {
   if color.a < 255 { return "nothing" }
   if color.r > max(color.g, color.b) { "red" } else if color.g > color.b { "green" } else { "blue" }
 }
+
+// Turns the stand by about a degree, once the skirts have come to rest.
+pub fn nudge(tab: BrowserTab) {
+  wait(4s)
+  tab.point_at(css("canvas"), 400.0, 200.0)
+  tab.pointer_down()
+  tab.point_at(css("canvas"), 402.0, 200.0)
+  wait(1s)
+  tab.pointer_up()
+}
+
+// The two skirts' figures on one line of the table.
+pub fn line(tab: BrowserTab, measure: Str) -> List<Text> {
+  cells = tab.texts(css("tbody :is(th, td)"))
+  at = cells.find(measure) else panic("the table has no such line")
+  cells[at + 1..at + 3]
+}
