@@ -1,6 +1,6 @@
 import sim { always }
 import test_tabs { BrowserTab, css, wait }
-import ./visit { number_in, open_still, text_of }
+import ./visit { line, number_in, open_still, text_of }
 
 with test_tabs
 
@@ -112,14 +112,16 @@ test "a skirt that's chosen in mid-spin is measured over the same spin as its ri
 
 fn are_widths_allowed(tab: BrowserTab) -> Bool {
   limits = figures(tab, ".limit")
-  [".now", ".widest", "tbody tr:nth-child(5) td:not(:first-child)"].all(selector => {
-    widths = tab.texts(css(selector)).map(text => if text == "–" { 0 } else { number_in(text) })
+  var in_table = line(tab, "Widest flare")
+  in_table.truncate(limits.size)
+  [tab.texts(css(".now")), tab.texts(css(".widest")), in_table].all(texts => {
+    widths = texts.map(text => if text == "–" { 0 } else { number_in(text) })
     widths.size == limits.size
       and List.filled_by(limits.size, at => limits[at] - widths[at]).all(spare => spare >= 0)
   })
 }
 
-test "no width on the page is ever over its skirt's limit, however the skirts are changed" {
+test "no width on the page is ever over its skirt's limit, however the skirts or the size change" {
   set_time_limit(120s)
   tab = open_still()
   tab.type("Turns a minute", "120")
@@ -133,6 +135,8 @@ test "no width on the page is ever over its skirt's limit, however the skirts ar
         tab.click(label)
       }
 
+      wait(1400ms)
+      tab.type("Hips", "50")
       wait(400ms)
     },
   )
