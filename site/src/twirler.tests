@@ -5,7 +5,7 @@ import ./rules/outfit { Coloring }
 import ./rules/pattern { draft }
 import ./rules/presets { Preset }
 import ./rules/reach { widest_mm }
-import ./rules/samples { AnyCut }
+import ./rules/samples { AnyCut, cut_of, extreme_sizes, tier }
 
 fn Twirler.run(edit self, edit stand: Turntable, drive: Drive, ticks: Size) {
   stand.drive = drive
@@ -77,4 +77,41 @@ test "a skirt from an old link moves as it always has" {
   best = twirler.report().best else panic("it has been spun")
   expect twirler.report().width.is_near(width, 1e-8) and best.height.is_near(height, 1e-8)
   expect best.wind is some(wound) and wound.is_near(wind, 1e-8)
+}
+
+// How many pixels of the form can be seen between the waist and the hem of a jade skirt. The cloth
+// has more green than red, and the linen and the wood have less.
+fn Twirler.showing_through(self) -> Int {
+  scale = 400.0
+  sprite = @picture(Camera(0.0, scale))
+  hem_line = -scale * (@hem().map(point => point.y).max() else panic("a skirt has a hem"))
+  var count = 0
+  for line in 2..hem_line.to_int_clamped() - 1 {
+    for x in 0..sprite.width {
+      at = 4 * ((line - sprite.top) * sprite.width + x)
+      if sprite.bytes[at] > sprite.bytes[at + 1] { count += 1 }
+    }
+  }
+
+  count
+}
+
+test "at any extreme of size, no hip or leg shows through a hanging skirt, from the front or the side" {
+  set_time_limit(120s)
+  size = extreme_sizes()[each(0..10)]
+  fitted = cut_of([each(tier(:circle, 60), tier(:rectangle, 112, 40))], panels: 12, size: size)
+  skirt = Skirt { fitted, coloring: Coloring { dye: :jade, print: :solid } }
+  for angle in [0.0, 1.5] {
+    var stand = Turntable { angle }, twirler = dress(skirt, stand)
+    twirler.run(edit stand, :brake, 900)
+    expect twirler.showing_through() == 0
+  }
+}
+
+test "a new size changes the form as well as the skirt" (size: Measurements) {
+  set_time_limit(120s)
+  (outfit, stand, camera) = (Preset.tango.outfit(), Turntable {}, Camera(0.26, 100.0))
+  var resized = dress(outfit.sewn_for(standard_size), stand)
+  resized.change_into(outfit.sewn_for(size), stand)
+  expect resized.picture(camera) == dress(outfit.sewn_for(size), stand).picture(camera)
 }

@@ -1,12 +1,12 @@
 import math
 import random
 import ../rules/cut { Fabric, Trim, panel_counts }
-import ../rules/measurements { standard_size }
+import ../rules/measurements { Measurements, standard_size }
 import ../rules/tiers { Shape }
 import ../rules/pattern { draft }
 import ../rules/presets { Preset }
 import ../rules/reach { widest_mm }
-import ../rules/samples { AnyCut, costume, cut_of, tier }
+import ../rules/samples { AnyCut, costume, cut_of, extreme_sizes, size_of, tier }
 import ../rules/seams { seams_of }
 import ./measure
 import ./turntable { Drive, Turntable }
@@ -138,7 +138,8 @@ fn expect_to_survive(cut: Fitted) {
       })
 
       expect stretch / flat_length < 0.05
-      expect 0.2 < rig.reading().width <= limit + 1e-9
+      expect 0.2 * F64(cut.size.waist_cm) / 67.0 < rig.reading().width <= limit + 1e-9
+      expect points.all(point => point.y > -F64(cut.size.to_floor_cm) / 100.0)
       expect rig.reading().speed < 40.0
     }
   }
@@ -148,24 +149,35 @@ fn expect_to_survive(cut: Fitted) {
   expect rig.reading().speed < 0.15 and rig.reading().twist.abs() < 0.3 and rig.reading().lift < 0.6
 }
 
-test "the most extreme cuts survive rough handling, within their patterns' limits" {
+fn three_sizes() -> List<Measurements> {
+  [size_of(50, 50, 70), standard_size, size_of(130, 160, 125)]
+}
+
+test "the most extreme cuts survive rough handling, from the smallest size to the largest" {
   set_time_limit(120s)
-  fullest = tier(:double_circle, 23, 250)
+  size = three_sizes()[each(0..3)]
+  longest = size.longest_skirt_cm()
+  fullest = tier(:double_circle, longest / 4, 250)
   expect_to_survive(
     each(
-      cut_of([tier(:circle, 95)], fabric: :chiffon, trim: :coins),
-      cut_of([fullest, fullest, fullest, fullest], fabric: :denim, trim: :coins),
-      cut_of([tier(:rectangle, 95, 40)], panels: 16, fabric: :chiffon),
-      cut_of([tier(:trumpet, 8)], panels: 4, trim: :horsehair),
-      cut_of([tier(:trumpet, 95)], panels: 4, fabric: :velvet),
-      cut_of([tier(:double_circle, 87), tier(:rectangle, 8, 40)], trim: :horsehair),
+      cut_of([tier(:circle, longest)], fabric: :chiffon, trim: :coins, size: size),
+      cut_of([fullest, fullest, fullest, fullest], fabric: :denim, trim: :coins, size: size),
+      cut_of([tier(:rectangle, longest, 40)], panels: 16, fabric: :chiffon, size: size),
+      cut_of([tier(:trumpet, 8)], panels: 4, trim: :horsehair, size: size),
+      cut_of([tier(:trumpet, longest)], panels: 4, fabric: :velvet, size: size),
+      cut_of([tier(:trumpet, longest)], panels: 4, fabric: :denim, trim: :coins, size: size),
+      cut_of(
+        [tier(:double_circle, longest - 8), tier(:rectangle, 8, 40)],
+        trim: :horsehair,
+        size: size,
+      ),
     )
   )
 }
 
 test "so does every costume" {
   set_time_limit(120s)
-  expect_to_survive(costume(Preset.all[each(0..Preset.all.size)]))
+  expect_to_survive(costume(Preset.all[each(0..Preset.all.size)], size: three_sizes()[each(0..3)]))
 }
 
 // These have heavy flounces on narrow or shallow tiers.
@@ -190,7 +202,7 @@ fn hardest_on_seams() -> List<Fitted> {
 
 test "so do the cuts that strain a seam hardest" {
   set_time_limit(120s)
-  expect_to_survive(hardest_on_seams()[each(0..5)])
+  expect_to_survive(hardest_on_seams()[each(0..5)].cut.fitted_to(three_sizes()[each(0..3)]))
 }
 
 // A hand reverses the stand much harder than the motor does. This looks at every tick.
@@ -230,7 +242,10 @@ test "so does every seam of the hardest cuts and of random ones, each at its own
   var cuts = hardest_on_seams() + List.filled_by(5, seed => random_cut(seed))
   for edit chosen in cuts[5..] { chosen.cut.trim = :coins }
   index = each(0..cuts.size)
-  expect_to_survive_wrenching(cuts[index], 780 - 60 * index)
+  expect_to_survive_wrenching(
+    cuts[index].cut.fitted_to(three_sizes()[each(0..3)]),
+    780 - 60 * index,
+  )
 }
 
 test "a gathered seam that's spun open is as long as its shorter edge, in even stitches" {
@@ -246,7 +261,11 @@ test "a gathered seam that's spun open is as long as its shorter edge, in even s
 }
 
 // With a `least_fullness` of 100, no tier is a band that holds in the one above.
-pub fn random_cut(seed: Int, least_fullness: Int = 40) -> Fitted {
+pub fn random_cut(
+  seed: Int,
+  least_fullness: Int = 40,
+  size: Measurements = standard_size,
+) -> Fitted {
   var dice = random.new(seed)
   tiers = List.filled_by(
     1 + dice.below(4),
@@ -262,15 +281,21 @@ pub fn random_cut(seed: Int, least_fullness: Int = 40) -> Fitted {
     panels: panel_counts[dice.below(5)],
     fabric: Fabric.all[dice.below(6)],
     trim: Trim.all[dice.below(5)],
-    size: standard_size,
+    size,
   }
 
-  sample.cut(longest_cm: sample.size.longest_skirt_cm()).fitted_to(sample.size)
+  sample.cut(longest_cm: size.longest_skirt_cm()).fitted_to(size)
 }
 
 test "cuts that are chosen at random survive it too" {
   set_time_limit(120s)
   expect_to_survive(random_cut(each(0..24)))
+}
+
+test "and they do at every extreme of size" {
+  set_time_limit(120s)
+  index = each(0..10)
+  expect_to_survive(random_cut(100 + index, size: extreme_sizes()[index]))
 }
 
 // The air holds back plain chiffon more than anything else.

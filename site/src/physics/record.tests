@@ -1,5 +1,5 @@
 import ../rules/presets { Preset }
-import ../rules/samples { costume, cut_of, tier }
+import ../rules/samples { costume, cut_of, size_of, tier }
 import ./cloth { Rig, random_cut, rig_for }
 import ./turntable { Drive }
 
@@ -156,4 +156,22 @@ test "a bubble skirt's outline goes round its bulge, and not its narrow hem" {
 
   // The band is 171 cm round, so it's at most 55 cm across.
   expect 2.0 * record.outline.rim.sum(point => point.xz().length()) / 96.0 > 0.7
+}
+
+test "on the smallest form and the largest, a skirt flies, wraps, and hangs above its own floor" {
+  set_time_limit(120s)
+  size = each(size_of(50, 50, 70), size_of(130, 160, 125))
+  var rig = rig_for(costume(each(Preset.swing, Preset.dirndl), size: size)), record = Record()
+  record.watch(edit rig, :motor(10.0), 40)
+  expect record.report.manner is :floating | :rippling | :belling
+  manners = List.filled_by(80, _ => {
+    record.watch(edit rig, :brake, 1)
+    record.report.manner
+  })
+
+  expect manners.has(:wrapping) and record.report.manner == :hanging
+
+  // The hips and the folds lift a hem a little.
+  hanging_cm = size.to_floor_cm - rig.cloth.fitted.cut.tiers.length_cm()
+  expect -1.0 < 100.0 * rig.reading().height - F64(hanging_cm) < 3.0
 }
