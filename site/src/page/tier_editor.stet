@@ -10,7 +10,9 @@ pub view TierEditor() {
   live tiers = wardrobe.skirt.fitted.cut.tiers
 
   <section class="tiers" tabindex="-1">
-    <h2>"Tiers " <small>"{@tiers.length_cm()} cm long, of at most {wardrobe.longest_cm}"</small></h2>
+    <h2>
+      "Tiers " <small>"{@tiers.length_cm()} cm long, of at most {wardrobe.longest_cm}"</small>
+    </h2>
     <TakenUp lane={wardrobe.selected}/>
     for index, tier in @tiers.list key index { <TierCard index={index} tier={tier}/> }
     <button disabled={@tiers.list.size == max_tiers} on.click={wardrobe.add_tier()}>
@@ -22,7 +24,9 @@ pub view TierEditor() {
 pub view TakenUp(lane: Lane) {
   live cm = wardrobe.taken_up_cm(lane)
 
-  if @cm > 0 { <p class="note taken-up">"Taken up by {@cm} cm to clear the floor."</p> }
+  if @cm > 0 {
+    <p class="note taken-up">"Taken up by {@cm} cm to clear the floor."</p>
+  }
 }
 
 view TierCard(index: Size, tier: Tier) {

@@ -86,13 +86,21 @@ pub action wear(preset: Preset) {
   }
 }
 
-pub fn add_tier() { remake(@selected, worn => worn.cut.tiers.add_ruffle(@longest_cm)) }
+pub fn add_tier() {
+  remake(@selected, worn => worn.cut.tiers.add_ruffle(@longest_cm))
+}
 
-pub fn remove_tier(index: Size) { remake(@selected, worn => worn.cut.tiers.remove(index, @longest_cm)) }
+pub fn remove_tier(index: Size) {
+  remake(@selected, worn => worn.cut.tiers.remove(index, @longest_cm))
+}
 
-pub fn restyle_tier(index: Size, shape: Shape, fullness: Fullness) { adjust(worn => worn.cut.tiers.restyle(index, shape, fullness)) }
+pub fn restyle_tier(index: Size, shape: Shape, fullness: Fullness) {
+  adjust(worn => worn.cut.tiers.restyle(index, shape, fullness))
+}
 
-pub fn set_depth(index: Size, depth_cm: Depth) { adjust(worn => worn.cut.tiers.set_depth(index, depth_cm, @longest_cm)) }
+pub fn set_depth(index: Size, depth_cm: Depth) {
+  adjust(worn => worn.cut.tiers.set_depth(index, depth_cm, @longest_cm))
+}
 
 pub fn set_panels(panels: PanelCount) { adjust(worn => worn.cut.panels = panels) }
 

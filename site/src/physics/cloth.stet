@@ -43,6 +43,7 @@ pub type Cloth {
   // However the cloth moves, each knot is held to the reach that the cut gives its row.
   claim are_limited(@rows, draft(@fitted), @grid)
   claim @pose.is_held_by(@rows)
+  claim @form.size == @fitted.size
   claim every method { @fitted == old @fitted }
 
 // Sews a cut, and puts it on a stand that may already be spinning.

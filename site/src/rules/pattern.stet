@@ -40,6 +40,10 @@ fn band_width(size: Measurements, count: PanelCount) -> Int { (size.waist_cm * 1
 
 // The least girth that goes round the form, `down` from the waist.
 pub fn girth_needed(size: Measurements, count: PanelCount, down: Int) -> Int {
+  require down >= 0
+  claim size.waist_cm * 10 <= result <= 1680
+  claim if down >= 168 * size.to_floor_cm / 108 { 0 <= 100 * result - 1050 * size.hips_cm < 100 }
+
   waist_mm = band_width(size, count) * count
   hips_mm = (size.hips_cm * 10 * (100 + ease_percent)).ceil_div(100)
   hip_drop_mm = standard_hip_drop_mm * size.to_floor_cm / standard_size.to_floor_cm
@@ -94,6 +98,16 @@ fn draft_panel(
   var top = max(top_wanted(tier, edge_above), 1)
   for down in 0..=depth {
     invariant 0 < top <= 1_000_000
+    invariant top == top_wanted(tier, edge_above)
+      or (top > top_wanted(tier, edge_above) and any done in 0..=depth {
+        (top + spread(tier.shape, depth, count, done) - 1) * count
+          < girth_needed(size, count, start + done)
+      })
+
+    invariant every done in 0..down {
+      (top + spread(tier.shape, depth, count, done)) * count
+        >= girth_needed(size, count, start + done)
+    }
 
     needed = girth_needed(size, count, start + down).ceil_div(count)
     top = max(top, needed - spread(tier.shape, depth, count, down))
