@@ -36,10 +36,12 @@ test "from overhead, a circle skirt at its widest is drawn as a disk of its patt
 
 test "the page fits a phone, even with the fullest skirt that can be cut" {
   set_time_limit(120s)
-  tiers = "-double_circle.23.250".repeat(4)
-  tab = open_still("/?left=4-denim-coins-ivory-dots{tiers}")
+  (depth_cm, size, limits) =
+    each((23, "", "205 cm | 165 cm"), (28, "&size=130.160.125", "265 cm | 185 cm"))
+  tiers = "-double_circle.{depth_cm}.250".repeat(4)
+  tab = open_still("/?left=4-denim-coins-ivory-dots{tiers}{size}")
   tab.resize(360, 740)
-  expect text_of(tab, ".limit") == "205 cm | 165 cm"
+  expect text_of(tab, ".limit") == limits
   expect not tab.overflows_horizontally(css("html"))
 }
 
