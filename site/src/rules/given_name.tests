@@ -1,0 +1,62 @@
+test "spaces are dropped at a name's ends, and several in a row count as one" {
+  expect GivenName("  Act 2   finale ").text == "Act 2 finale"
+  expect GivenName("\u{3000}Act\u{a0} 2\t\nfinale\u{a0}").text == "Act 2 finale"
+  expect GivenName(each("", "   ", "\u{3000}\t")) == no_name
+}
+
+test "a longer name is cut to 24 characters, once its spaces are tidied" {
+  expect GivenName("Midsummer night waltz in blue").text == "Midsummer night waltz in"
+  expect GivenName("   Midsummer   night   waltz   in blue").text == "Midsummer night waltz in"
+  expect GivenName("Midsummer night waltzes in blue").text == "Midsummer night waltzes"
+}
+
+// Each of these is one character to a reader, and none joins on to another.
+const characters: List<Text> = [
+  "W",
+  "%",
+  "Ю",
+  "舞",
+  "e\u{308}",
+  "कि",
+  "💃",
+  "💃🏽",
+  "🇪🇸",
+  "👩\u{200d}👩\u{200d}👧",
+]
+
+test "a name has 24 characters in any alphabet, and none is cut in two" {
+  character = characters[each(0..10)]
+  expect GivenName(character.repeat(each(24, 25, 1000))).text == character.repeat(24)
+}
+
+type Key = space | wide_space | character(u8)
+
+fn Key.text(self) -> Text {
+  match self {
+    :space => " "
+    :wide_space => "\u{3000}"
+    :character(number) => characters[Int(number) % characters.size]
+  }
+}
+
+test "a name is what a plain model makes of the keys" (first: List<Key>, second: List<Key>) {
+  keys = first + second
+  var kept = List<Text>()
+  for key in keys {
+    if key is :character(_) {
+      kept.push(key.text())
+    } else if not kept.is_empty() and kept.last() != " " {
+      kept.push(" ")
+    }
+  }
+
+  kept.truncate(24)
+  if kept.last() == " " { _ = kept.pop() }
+  expect GivenName(keys.map(key => key.text()).join("")).text == kept.join("")
+}
+
+test "tidying a name again changes nothing" (keys: List<Key>, ending: Text) {
+  name = GivenName(keys.map(key => key.text()).join("") + ending)
+  expect GivenName(name.text) == name
+  expect unicode.grapheme_count(name.text) <= 24
+}
