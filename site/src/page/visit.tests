@@ -43,3 +43,13 @@ pub fn line(tab: BrowserTab, measure: Str) -> List<Text> {
   at = cells.find(measure) else panic("the table has no such line")
   cells[at + 1..at + 3]
 }
+
+// The names under the forms, which have to be those over the pieces and the table's columns too.
+pub fn names_on(tab: BrowserTab) -> List<Text> {
+  manners = tab.texts(css(".caption em"))
+  headings = tab.texts(css(".caption h2"))
+  names = List.filled_by(headings.size, place => headings[place].replace(" {manners[place]}", ""))
+  expect tab.texts(css(".pattern h3")) == names
+  expect tab.texts(css("thead th:not(:first-child)")) == names
+  names
+}

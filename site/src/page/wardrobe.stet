@@ -2,6 +2,7 @@
 // outfits are kept only in the page's address, so a reload, a link and Back all bring them
 // back.
 import router
+import web
 import widgets/toasts
 import ../rules/cut { Fabric, PanelCount, Trim }
 import ../rules/link
@@ -11,9 +12,9 @@ import ../rules/outfit { Dye, Outfit, Print, Skirt }
 import ../rules/presets { Preset, preset_with }
 import ../rules/tiers { Depth, Fullness, Shape }
 
-pub table Lane | label: Str | usual: Preset {
-  left         | "Left"     | :swing
-  right        | "Right"    | :ballroom
+pub table Lane | label: Str | usual: Preset | name_key: Str {
+  left         | "Left"     | :swing        | "left_name"
+  right        | "Right"    | :ballroom     | "right_name"
 }
 
 pub var selected = Lane.left
@@ -21,8 +22,10 @@ pub var is_comparing = true
 
 pub live size = link.parse_size(router.query("size") else "") else standard_size
 
-pub live outfits: List<Outfit> =
-  Lane.all.map(lane => link.parse(router.query(lane.name) else "") else lane.usual.outfit())
+pub live outfits: List<Outfit> = Lane.all.map(lane => {
+  name = router.query(lane.name_key) else ""
+  link.read_outfit(router.query(lane.name), name, lane.usual.outfit())
+})
 
 // The outfits are as the dancer chose them, and these are as they're sewn.
 pub live skirts: List<Skirt> = @outfits.map(outfit => outfit.sewn_for(@size))
@@ -33,7 +36,7 @@ pub live outfit = @outfits[Int(@selected)]
 pub live skirt = @skirts[Int(@selected)]
 pub live longest_cm = @size.longest_skirt_cm()
 
-pub fn name_in(lane: Lane) -> Text { names_of(@outfits[0].cut, @outfits[1].cut)[Int(lane)] }
+pub fn name_in(lane: Lane) -> Text { names_of(@outfits[0], @outfits[1])[Int(lane)] }
 
 pub fn taken_up_cm(lane: Lane) -> Int {
   @outfits[Int(lane)].cut.tiers.length_cm() - @skirts[Int(lane)].fitted.cut.tiers.length_cm()
@@ -44,7 +47,16 @@ pub fn select(lane: Lane) { @selected = lane }
 pub fn compare(is_on: Bool) { @is_comparing = is_on }
 
 pub fn address_of(both: [Outfit], worn_by: Measurements) -> Href {
-  "?left={link.write(both[0])}&right={link.write(both[1])}&size={link.write_size(worn_by)}"
+  var address: Href = "?left={link.write(both[0])}&right={link.write(both[1])}"
+  for lane in Lane.all {
+    worn = both[Int(lane)]
+    if worn.is_named() {
+      address = web.with_query_param(address, lane.name_key, worn.name.text)
+    }
+  }
+
+  // The size comes last, since a link that's sent in a message can lose a period at its end.
+  web.with_query_param(address, "size", link.write_size(worn_by))
 }
 
 // The address of the page with `worn` on one form, and the other as it is.

@@ -1,5 +1,5 @@
-import test_tabs { BrowserTab, css, wait }
-import ./visit { hue_at, open_still }
+import test_tabs { css, wait }
+import ./visit { hue_at, names_on, open_still }
 
 with test_tabs
 
@@ -24,16 +24,6 @@ test "the skirt that's being worked on can have the stage to itself" {
   expect hue_at(tab, 0.5) == "green"
   tab.click("Show both")
   expect [hue_at(tab, 0.25), hue_at(tab, 0.75)] == ["red", "green"]
-}
-
-// The names under the forms, which have to be those over the pieces and the table's columns too.
-fn names_on(tab: BrowserTab) -> List<Text> {
-  manners = tab.texts(css(".caption em"))
-  headings = tab.texts(css(".caption h2"))
-  names = List.filled_by(headings.size, place => headings[place].replace(" {manners[place]}", ""))
-  expect tab.texts(css(".pattern h3")) == names
-  expect tab.texts(css("thead th:not(:first-child)")) == names
-  names
 }
 
 test "a cut that isn't a costume is called what its tab is, even alone on the stage" {

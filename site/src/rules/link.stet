@@ -1,15 +1,22 @@
 // An outfit as it's written in the page's address, such as "4-cotton-lace-jade-dots-circle.60.100",
-// and a size, such as "85.110.100".
+// and a size, such as "85.110.100". An outfit's name is written apart from the rest.
 import ./cut { Cut, Fabric, PanelCount, Trim }
+import ./given_name { GivenName }
 import ./measurements { Measurements }
 import ./outfit { Coloring, Dye, Outfit, Print }
 import ./tiers { Depth, Fullness, Shape, Tier, Tiers }
 
 pub fn write(outfit: Outfit) -> Text {
-  Outfit { cut, coloring } = outfit
+  Outfit { cut, coloring, .. } = outfit
   tiers = cut.tiers.list.map(tier => "{tier.shape.name}.{tier.depth_cm}.{tier.fullness}").join("-")
   colors = "{coloring.dye.name}-{coloring.print.name}"
   "{cut.panels}-{cut.fabric.name}-{cut.trim.name}-{colors}-{tiers}"
+}
+
+// What a form wears, given what a link has for it. A skirt that can't be read loses its name too.
+pub fn read_outfit(written: Str?, name: Str, usual: Outfit) -> Outfit {
+  worn = if written is some(text) { parse(text) else return usual } else { usual }
+  Outfit { ..worn, name: GivenName(name) }
 }
 
 pub fn parse(text: Str) -> Outfit? {

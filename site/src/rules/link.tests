@@ -1,3 +1,4 @@
+import ./presets { Preset }
 import ./samples { AnyCut, size_of }
 
 test "any outfit reads back as it was written" (sample: AnyCut, coloring: Coloring) {
@@ -52,4 +53,13 @@ test "a size that's damaged or breaks the limits is refused" {
       "70.99999999999999999999.100",
     )
   ) is none
+}
+
+test "a name goes on the link's skirt, or the usual one, unless the skirt can't be read" {
+  (usual, tango) = (Preset.swing.outfit(), Preset.tango.outfit())
+  name = GivenName("Encore")
+  expect read_outfit(write(tango), " Encore", usual) == Outfit { ..tango, name }
+  expect read_outfit(write(tango), "", usual) == tango
+  expect read_outfit(none, "Encore", usual) == Outfit { ..usual, name }
+  expect read_outfit(each("junk", ""), "Encore", usual) == usual
 }

@@ -1,10 +1,30 @@
 // What the two skirts are called.
+import unicode
 import ./cut { Cut }
+import ./outfit { Outfit }
 import ./presets { preset_with }
 
 // Returns the left skirt's name, and then the right's.
-pub fn names_of(left: Cut, right: Cut) -> List<Text> {
+pub fn names_of(left: Outfit, right: Outfit) -> List<Text> {
   // A dancer can always tell which skirt is meant.
+  claim result.size == 2 and result[0] != result[1]
+
+  usual = usual_names_of(left.cut, right.cut)
+  on_left = if left.is_named() { left.name.text } else { usual[0] }
+  on_right = if right.is_named() { right.name.text } else { usual[1] }
+  if not read_alike(on_left, on_right) { return [on_left, on_right] }
+
+  [
+    if left.is_named() { "{on_left} (left)" } else { on_left },
+    if right.is_named() { "{on_right} (right)" } else { on_right },
+  ]
+}
+
+// An accent may be typed as part of its letter or after it.
+fn read_alike(one: Str, other: Str) -> Bool { unicode.nfc(one) == unicode.nfc(other) }
+
+// What the left skirt and the right one are called if she hasn't named them.
+pub fn usual_names_of(left: Cut, right: Cut) -> List<Text> {
   claim result.size == 2 and result[0] != result[1]
 
   (on_left, on_right) = (preset_with(left), preset_with(right))

@@ -1,5 +1,6 @@
-// An outfit is a cut and its coloring, which makes no difference to how it moves.
+// An outfit is a cut, with a coloring and a name that make no difference to how it moves.
 import ./cut { Cut, Fitted }
+import ./given_name { GivenName, no_name }
 import ./measurements { Measurements }
 
 // `accent` is for the waistband, the trim and the print.
@@ -21,9 +22,11 @@ pub table Print | label: Str {
 
 pub data Coloring { dye: Dye, print: Print }
 
-pub data Outfit { cut: Cut, coloring: Coloring }
+pub data Outfit { cut: Cut, coloring: Coloring, name: GivenName = no_name }
 
-// An outfit as it's sewn for one dancer.
+pub fn Outfit.is_named(self) -> Bool { not @name.text.is_empty() }
+
+// An outfit as it's sewn for one dancer. It has no name, so the stage never hears of one.
 pub data Skirt { fitted: Fitted, coloring: Coloring }
 
 pub fn Outfit.sewn_for(self, size: Measurements) -> Skirt {
