@@ -136,6 +136,9 @@ hgroup p { color: var(--faint) }
 .workroom section { display: grid; gap: 0.45rem; outline: 0 }
 .workroom h2 { display: flex; align-items: baseline; justify-content: space-between }
 
+.name { display: grid; grid-template-columns: auto minmax(0, 1fr); gap: 0.75rem; align-items: center }
+.name > input { grid-column: auto; background: var(--night) }
+
 .choices { display: grid; grid-template-columns: repeat(3, 1fr); gap: 0.3rem }
 .choices.five { grid-template-columns: repeat(5, 1fr) }
 .choices button { min-width: 0; padding-inline: 0.2rem; font-size: 0.8rem }

@@ -1,5 +1,5 @@
-import test_tabs { css }
-import ./visit { names_on, open_still, text_of }
+import test_tabs { BrowserTab, css, wait }
+import ./visit { line, names_on, open_still, text_of }
 
 with test_tabs
 
@@ -42,4 +42,147 @@ test "the address has the names that there are, and is as it always was without 
   left = "4-cotton-ribbon-scarlet-dots-circle.62.100"
   right = "8-satin-horsehair-jade-solid-double_circle.72.100"
   expect tab.address() == "/?left={left}&right={right}{written}&size=67.96.108"
+}
+
+fn hint(tab: BrowserTab) -> Text? { tab.attribute("Name", "placeholder") }
+
+// Every figure on the page, and the colors down a line that crosses the left skirt's outline.
+fn all_but_names(tab: BrowserTab) -> List<Text> {
+  stage = tab.bounding_box(css("canvas"))
+  colors = List.filled_by(100, step => {
+    y = (0.3 + 0.003 * F64(step)) * stage.height
+    color = tab.color_at(css("canvas"), 0.25 * stage.width - 0.25 * stage.height, y)
+    "{color.r} {color.g} {color.b} {color.a}"
+  })
+
+  expect colors.any(color => color != "0 0 0 0")
+  tab.texts(css(".caption em, .caption dd, .pattern p, tbody td")) + colors
+}
+
+test "a skirt takes her name as she types it, and nothing else changes" {
+  set_time_limit(240s)
+  tab = open_still()
+  expect tab.value("Name") == "" and hint(tab) == "Swing"
+  tab.click("Flick")
+  wait(2s)
+  tab.click("Stop dead")
+  wait(12s)
+  before = all_but_names(tab)
+  expect not line(tab, "Widest flare").has("–")
+
+  tab.focus("Name")
+  var typed = ""
+  for letter in "Spring gala".chars {
+    tab.press(if letter == ' ' { "space" } else { "{letter}" })
+    typed.push_char(letter)
+    expect tab.value("Name") == typed and names_on(tab) == [typed.trim(), "Ballroom"]
+  }
+
+  wait(1s)
+  expect all_but_names(tab) == before
+  expect tab.attribute("Swing", "aria-pressed") == "true"
+  expect text_of(tab, "[role=tab]") == "Left skirt | Right skirt"
+}
+
+test "naming a skirt in mid-spin leaves it moving just as it would have" {
+  set_time_limit(120s)
+  figures = ["", "Spring gala"].map(name => {
+    tab = open_still()
+    tab.click("Flick")
+    wait(500ms)
+    tab.type("Name", name)
+    wait(1s)
+    shown = text_of(tab, ".speed span, .caption em, .caption dd")
+    tab.close()
+    shown
+  })
+
+  expect figures[0] == figures[1] and not figures[0].contains("–")
+}
+
+test "a name stays through changes of cut, color and size, until its box is emptied" {
+  set_time_limit(120s)
+  tab = open_still()
+  tab.type("Name", "Spring gala")
+  for label in ["Velvet 300 g/m²", "Orchid", "Add a tier"] { tab.click(label) }
+  tab.type("Waist", "85")
+  expect names_on(tab) == ["Spring gala", "Ballroom"]
+  tab.type("Length of tier 1", "40")
+  for label in ["Gore for tier 1", "Remove tier 2", "Lace", "6 panels", "Bands", "Standard size"] {
+    tab.click(label)
+  }
+
+  tab.click("Right skirt")
+  expect tab.value("Name") == "" and hint(tab) == "Ballroom"
+  tab.click("Left skirt")
+  expect tab.value("Name") == "Spring gala" and hint(tab) == "Left skirt"
+  for blank in ["", "   "] {
+    tab.type("Name", blank)
+    expect names_on(tab) == ["Left skirt", "Ballroom"] and not tab.address().contains("_name")
+  }
+
+  tab.click("Jade")
+  expect tab.value("Name") == ""
+}
+
+test "a name's spaces are tidied, and it outlasts being shown alone and a reload" {
+  set_time_limit(120s)
+  tab = open_still()
+  tab.click("Right skirt")
+  tab.type("Name", "  Act 2   finale ")
+  expect tab.value("Name") == "  Act 2   finale " and names_on(tab) == ["Swing", "Act 2 finale"]
+  tab.click("Show both")
+  expect tab.value("Name") == "Act 2 finale" and names_on(tab) == ["Act 2 finale"]
+  tab.reload()
+  tab.click("Right skirt")
+  expect tab.value("Name") == "Act 2 finale"
+}
+
+test "any name is shown as plain text, and comes back from a reload and a copied link" {
+  set_time_limit(240s)
+  (left, right) = each(
+    ("Zoë’s #1 & <b>50%</b>", "Юбка-солнце 2.0 + a=b?"),
+    ("%20%zz+%2B &size=1", ".."),
+    (`"it's" \ /a/../;{x}`, "שמלה 💃🏽 舞 e\u{308}"),
+  )
+  tab = open_still()
+  tab.type("Name", left)
+  tab.click("Right skirt")
+  tab.type("Name", right)
+  expect names_on(tab) == [left, right] and tab.count(css("b")) == 0
+  tab.reload()
+  expect names_on(tab) == [left, right]
+  tab.click("Copy link")
+  query = (tab.copied() else "").cut('?').1 else panic("the link has no query")
+  tab.close()
+
+  friend = open_still("/?{query}")
+  expect names_on(friend) == [left, right]
+  for (skirt, name, costume) in [
+    ("Left skirt", left, "Swing"),
+    ("Right skirt", right, "Ballroom"),
+  ] {
+    friend.click(skirt)
+    expect friend.value("Name") == name and friend.attribute(costume, "aria-pressed") == "true"
+  }
+}
+
+test "characters that can't be typed also stay in the address" {
+  set_time_limit(120s)
+  name = "a%00%01%7F%E2%80%AE%EF%BF%BF%F4%8F%BF%BFz"
+  tab = open_still("/?left_name={name}")
+  tab.click("Jade")
+  expect tab.address().contains("&left_name={name}&")
+}
+
+test "two skirts can be told apart, whatever she names them" {
+  set_time_limit(120s)
+  tab = open_still()
+  tab.type("Name", "Ballroom")
+  expect names_on(tab) == ["Ballroom (left)", "Ballroom"]
+  tab.click("Right skirt")
+  tab.type("Name", "Ballroom")
+  expect names_on(tab) == ["Ballroom (left)", "Ballroom (right)"]
+  tab.click("Show both")
+  expect names_on(tab) == ["Ballroom (right)"] and tab.value("Name") == "Ballroom"
 }

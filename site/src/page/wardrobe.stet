@@ -5,9 +5,10 @@ import router
 import web
 import widgets/toasts
 import ../rules/cut { Fabric, PanelCount, Trim }
+import ../rules/given_name { GivenName }
 import ../rules/link
 import ../rules/measurements { Measurements, standard_size }
-import ../rules/names { names_of }
+import ../rules/names { names_of, usual_names_of }
 import ../rules/outfit { Dye, Outfit, Print, Skirt }
 import ../rules/presets { Preset, preset_with }
 import ../rules/tiers { Depth, Fullness, Shape }
@@ -34,6 +35,7 @@ pub live lanes: List<Lane> = Lane.all.filter(lane => @is_comparing or lane == @s
 pub live shown: List<Skirt> = @lanes.map(lane => @skirts[Int(lane)])
 pub live outfit = @outfits[Int(@selected)]
 pub live skirt = @skirts[Int(@selected)]
+pub live usual_name = usual_names_of(@outfits[0].cut, @outfits[1].cut)[Int(@selected)]
 pub live longest_cm = @size.longest_skirt_cm()
 
 pub fn name_in(lane: Lane) -> Text { names_of(@outfits[0], @outfits[1])[Int(lane)] }
@@ -113,6 +115,8 @@ pub fn restyle_tier(index: Size, shape: Shape, fullness: Fullness) {
 pub fn set_depth(index: Size, depth_cm: Depth) {
   adjust(worn => worn.cut.tiers.set_depth(index, depth_cm, @longest_cm))
 }
+
+pub fn set_name(name: GivenName) { adjust(worn => worn.name = name) }
 
 pub fn set_panels(panels: PanelCount) { adjust(worn => worn.cut.panels = panels) }
 

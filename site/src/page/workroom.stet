@@ -4,6 +4,7 @@ import ../rules/cut { Fabric, Trim, panel_counts }
 import ../rules/outfit { Dye, Print }
 import ../rules/presets { Preset, preset_with }
 import ./fitting { Fitting }
+import ./naming { NameBox }
 import ./tier_editor { TierEditor }
 import ./wardrobe { Lane }
 
@@ -31,6 +32,7 @@ pub view Workroom() {
       </label>
     </header>
     <tabs.Panel id="skirts">
+      <NameBox key={wardrobe.selected}/>
       <Presets/>
       <TierEditor key={wardrobe.selected}/>
       <Fabrics/>
