@@ -186,3 +186,33 @@ test "two skirts can be told apart, whatever she names them" {
   tab.click("Show both")
   expect names_on(tab) == ["Ballroom (right)"] and tab.value("Name") == "Ballroom"
 }
+
+test "a 25th character isn't taken, in any alphabet" {
+  set_time_limit(120s)
+  tab = open_still()
+  for character in ["W", "💃", "कि"] {
+    tab.type("Name", character.repeat(25))
+    expect tab.value("Name") == character.repeat(24)
+    expect names_on(tab) == [character.repeat(24), "Ballroom"]
+  }
+}
+
+test "a letter typed in the middle of a full name isn't taken, and the caret stays there" {
+  set_time_limit(120s)
+  tab = open_still()
+  tab.type("Name", "💃idsummer night waltz in")
+  for key in ["left", "left", "left", "x"] { tab.press(key) }
+  expect tab.value("Name") == "💃idsummer night waltz in"
+  for key in ["backspace", "s"] { tab.press(key) }
+  expect names_on(tab) == ["💃idsummer night walts in", "Ballroom"]
+}
+
+test "a paste is cut to the room that's left, however long it is" {
+  set_time_limit(120s)
+  tab = open_still()
+  tab.type("Name", " gala")
+  tab.press("home")
+  tab.paste("Name", "  Midsummer   night waltz ".repeat(10_000))
+  expect tab.value("Name") == "Midsummer night wal gala"
+  expect names_on(tab) == ["Midsummer night wal gala", "Ballroom"]
+}

@@ -14,4 +14,16 @@ pub fn GivenName.new(typed: Str) -> GivenName {
   GivenName { text: unicode.trim(unicode.first_graphemes(tidied(typed), max_characters)) }
 }
 
+// What a box keeps of the text before its caret. That's where the excess was just typed or pasted,
+// so what's after the caret is never pushed out.
+pub fn kept_before_caret(before: Str, after: Str) -> Text {
+  if length(before + after) <= max_characters { return before }
+
+  // With a letter before it, a space at the start of `after` counts.
+  room = max_characters - (length("x{after}") - 1)
+  unicode.first_graphemes(tidied(before), max(room, 0))
+}
+
+fn length(typed: Str) -> Int { unicode.grapheme_count(tidied(typed)) }
+
 fn tidied(typed: Str) -> Text { unicode.words(typed).join(" ") }

@@ -60,3 +60,21 @@ test "tidying a name again changes nothing" (keys: List<Key>, ending: Text) {
   expect GivenName(name.text) == name
   expect unicode.grapheme_count(name.text) <= 24
 }
+
+test "a box takes what fits, and spaces that will be dropped take no room" {
+  expect kept_before_caret("  Midsummer   night waltz in  ", "") == "  Midsummer   night waltz in  "
+  expect kept_before_caret("Midsummer night waltz in b", "") == "Midsummer night waltz in"
+  expect kept_before_caret("Midsummer nights", " waltz in") == "Midsummer night"
+  expect kept_before_caret("Mid ", "summer night waltz in") == "Mid"
+  expect kept_before_caret("A", "Midsummer night waltz in") == ""
+  expect kept_before_caret("Midsummer night", " waltz in blue") == "Midsummer "
+  expect kept_before_caret("W".repeat(24) + "\u{308}", "") == "W".repeat(24) + "\u{308}"
+}
+
+test "what a box keeps fits, and ends as it did" (first: List<Key>, second: List<Key>) {
+  before = first.map(key => key.text()).join("")
+  after = GivenName(second.map(key => key.text()).join("")).text
+  name = GivenName(kept_before_caret(before, after) + after)
+  expect name.text.ends_with(after)
+  expect name.text == tidied(kept_before_caret(before, after) + after)
+}
