@@ -216,3 +216,53 @@ test "a paste is cut to the room that's left, however long it is" {
   expect tab.value("Name") == "Midsummer night wal gala"
   expect names_on(tab) == ["Midsummer night wal gala", "Ballroom"]
 }
+
+fn is_spring_gala(tab: BrowserTab) -> Bool {
+  pieces = tab.texts(css(".pattern:first-child p"))
+  names_on(tab) == ["Spring gala", "Ballroom"]
+    and tab.value("Name") == "Spring gala"
+    and pieces == ["Cut 4: 62 cm long, 16.8 cm along the top, 114.2 cm along the bottom"]
+}
+
+test "a costume clears a name, and Undo or Back restores it with the cut" {
+  set_time_limit(120s)
+  costume = each("Tango", "Swing")
+  tab = open_still()
+  tab.type("Name", "Spring gala")
+  tab.click(costume)
+  expect names_on(tab) == [costume, "Ballroom"] and tab.value("Name") == ""
+  tab.click("Undo")
+  expect is_spring_gala(tab)
+  tab.click(costume)
+  expect names_on(tab) == [costume, "Ballroom"]
+  tab.back()
+  expect is_spring_gala(tab)
+}
+
+test "a costume and its Undo leave the other skirt's name alone" {
+  set_time_limit(120s)
+  tab = open_still("/?left_name=Spring%20gala&right_name=Encore")
+  tab.click("Tango")
+  expect names_on(tab) == ["Tango", "Encore"]
+  tab.click("Right skirt")
+  tab.type("Name", "Finale")
+  tab.click("Undo")
+  expect names_on(tab) == ["Spring gala", "Finale"] and tab.value("Name") == "Finale"
+}
+
+test "the box follows Back, even while it's being typed in" {
+  set_time_limit(120s)
+  tab = open_still("/?left_name=Spring%20gala")
+  tab.click("Tango")
+  tab.type("Name", "Encore ")
+  tab.back()
+  expect is_spring_gala(tab)
+}
+
+test "a costume that replaces an unnamed costume offers no Undo" {
+  set_time_limit(120s)
+  tab = open_still("/?right_name=Encore")
+  tab.type("Name", "   ")
+  tab.click("Tango")
+  expect tab.value("Name") == "" and not tab.is_visible("Undo")
+}

@@ -94,7 +94,7 @@ pub action wear(preset: Preset) {
 
   (lane, replaced) = (@selected, copy @outfit)
   remake(lane, worn => worn = preset.outfit())
-  if preset_with(replaced.cut) is not none { return }
+  if preset_with(replaced.cut) is not none and not replaced.is_named() { return }
   if await toasts.show_with_button("{preset.label} has replaced your cut.", "Undo") {
     remake(lane, worn => worn = replaced)
   }
