@@ -89,18 +89,26 @@ hgroup p { color: var(--faint) }
 .speed span { color: #fff3e0; font-variant-numeric: tabular-nums }
 .legend { position: absolute; inset: auto 1rem 0.2rem; text-align: center; pointer-events: none }
 
-.captions { display: grid; grid-auto-flow: column; grid-auto-columns: 1fr; justify-items: center }
+.captions { display: grid; grid-auto-flow: column; grid-auto-columns: 1fr; place-items: end center }
 .caption { container-type: inline-size; width: min(19rem, 88%); padding-top: 0.4rem; text-align: center }
-.caption h2 { font-size: 1.45rem; white-space: nowrap }
+.caption h2 { display: grid; font-size: 1.45rem; overflow-wrap: anywhere; text-wrap: wrap }
 .caption em { color: color-mix(in srgb, var(--dye) 60%, white) }
 .caption dl { display: grid; grid-template-columns: repeat(3, 1fr); gap: 0 }
 .caption dl div { display: block }
 .caption dt { color: var(--faint); font-size: 0.75rem; font-weight: 400 }
 .caption dd { margin: 0; font-variant-numeric: tabular-nums }
 
-/* A long name leaves no room for the manner. Wrapping would make the page jump as that changed. */
+/* An unseen copy of the heading holds room for the longest manner, or the page would jump whenever
+   a change of manner made it wrap. */
+.caption h2 > span { grid-area: 1 / 1 }
+.caption .room { visibility: hidden }
+.caption .room::before { content: attr(data-name) " " }
+.caption .room::after { content: attr(data-manner); font-style: italic }
+.caption em, .caption .room::after { display: inline-block }
+
+/* Even a costume's name leaves no room for the manner here. */
 @container (width < 18rem) {
-  .caption em { display: block }
+  .caption em, .caption .room::after { display: block }
 }
 
 /* The whole bar is what the pattern allows. The widest flare and the present one lie on it. */
@@ -176,6 +184,8 @@ hgroup p { color: var(--faint) }
 /* A phone has to show the whole of each name, since two may differ only at the end. */
 .cutting-table table { min-width: 0 }
 .cutting-table th * { white-space: normal }
+.cutting-table thead th * { overflow-wrap: anywhere; unicode-bidi: plaintext }
+.pattern h3 { overflow-wrap: anywhere }
 
 .patterns { display: grid; grid-template-columns: repeat(auto-fit, minmax(17rem, 1fr)); gap: 1rem; margin-block: 0.5rem }
 

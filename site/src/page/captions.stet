@@ -24,6 +24,7 @@ pub view Captions() {
 }
 
 view Caption(lane: Lane, report: Report) {
+  live name = wardrobe.name_in(lane)
   live skirt = wardrobe.skirts[Int(lane)]
   live limit_mm = widest_mm(draft(@skirt.fitted))
   live widest = report.best?.width
@@ -31,7 +32,10 @@ view Caption(lane: Lane, report: Report) {
   percent_a_meter = 100_000.0 / F64(@limit_mm)
 
   <div class="caption dye-{@skirt.coloring.dye.name}">
-    <h2>"{wardrobe.name_in(lane)} " <em>{describe(report.manner)}</em></h2>
+    <h2>
+      <span><bdi>{@name}</bdi> " " <em>{describe(report.manner)}</em></span>
+      <span class="room" data-name={@name} data-manner={describe(:belling)}></span>
+    </h2>
     <div class="gauge">
       <div style.width="{(@widest else 0.0) * percent_a_meter}%"></div>
       <div style.width="{report.width * percent_a_meter}%"></div>

@@ -37,7 +37,7 @@ view Pieces(lane: Lane) {
   live pattern = draft(@skirt.fitted)
 
   <div class="pattern dye-{@skirt.coloring.dye.name}">
-    <h3>{wardrobe.name_in(lane)}</h3>
+    <h3><bdi>{wardrobe.name_in(lane)}</bdi></h3>
     <TakenUp lane={lane}/>
     for index, panel in @pattern.tiers() key index {
       percent = 100.0 * width_mm(panel, @pattern.count) / @table_mm
