@@ -9,6 +9,23 @@ pub fn names_of(left: Outfit, right: Outfit) -> List<Text> {
   // A dancer can always tell which skirt is meant.
   claim result.size == 2 and result[0] != result[1]
 
+  // A skirt with an empty box is called what it always was, whatever the other is named.
+  spec unnamed = usual_names_of(left.cut, right.cut)
+  claim if left.name.text == "" { result[0] == unnamed[0] }
+  claim if right.name.text == "" { result[1] == unnamed[1] }
+
+  // Her name is used as it is, unless it's the other skirt's too.
+  spec wanted_left = if left.name.text == "" { unnamed[0] } else { left.name.text }
+  spec wanted_right = if right.name.text == "" { unnamed[1] } else { right.name.text }
+  spec is_shared = unicode.nfc(wanted_left) == unicode.nfc(wanted_right)
+  claim if left.name.text != "" {
+    result[0] == if is_shared { "{left.name.text} (left)" } else { left.name.text }
+  }
+
+  claim if right.name.text != "" {
+    result[1] == if is_shared { "{right.name.text} (right)" } else { right.name.text }
+  }
+
   usual = usual_names_of(left.cut, right.cut)
   on_left = if left.is_named() { left.name.text } else { usual[0] }
   on_right = if right.is_named() { right.name.text } else { usual[1] }

@@ -32,3 +32,7 @@ pub data Skirt { fitted: Fitted, coloring: Coloring }
 pub fn Outfit.sewn_for(self, size: Measurements) -> Skirt {
   Skirt { fitted: @cut.fitted_to(size), coloring: @coloring }
 }
+
+pub proof fn naming_leaves_the_skirt_alone(outfit: Outfit, name: GivenName, size: Measurements) {
+  claim Outfit { ..outfit, name }.sewn_for(size) == outfit.sewn_for(size)
+}
