@@ -308,3 +308,21 @@ fn stage_heights(tab: BrowserTab) -> List<F64> {
     tab.bounding_box(css("canvas")).height
   })
 }
+
+test "every character on a keyboard comes back from a reload" {
+  set_time_limit(120s)
+  tab = open_still()
+  for first in 33..127 by 24 {
+    name = List.filled_by(min(24, 127 - first), at => "{Char(u8(first + at))}").join("")
+    tab.type("Name", name)
+    tab.reload()
+    expect tab.value("Name") == name and names_on(tab) == [name, "Ballroom"]
+  }
+}
+
+test "a link that was cut off in the middle of a name's character still opens" {
+  set_time_limit(120s)
+  tab = open_still("/?left=6-satin-plain-jade-solid-gore.70.100&left_name=Zo%C3%AB%E2%8")
+  expect tab.attribute("Tango", "aria-pressed") == "true"
+  expect names_on(tab)[0].starts_with("Zoë")
+}
