@@ -1,3 +1,4 @@
+import math { tau }
 import test_tabs { BrowserTab, css, wait }
 import ./visit { line, nudge, number_in, open_still, text_of }
 
@@ -138,4 +139,60 @@ test "a new cut isn't shown with the last one's widest flare" {
   wait(1400ms)
   tab.click("Tango")
   expect line(tab, "Widest flare") == ["–", "–"]
+}
+
+fn degrees_after(address: Str, stop: fn(BrowserTab)) -> List<Int> {
+  tab = open_still(address)
+  tab.click("Keep spinning")
+  wait(3s)
+  stop(tab)
+  wound = degrees_wound(tab)
+  tab.close()
+  wound
+}
+
+fn press_on_stage(tab: BrowserTab) {
+  tab.point_at(css("canvas"), 400.0, 200.0)
+  tab.pointer_down()
+}
+
+fn jade(tier: Str) -> Text { "4-cotton-plain-jade-solid-{tier}.100" }
+
+test "pressing on the stage and holding still winds a skirt about as far as Stop dead does" {
+  set_time_limit(240s)
+  (address, expected) =
+    each(("/?left={jade("circle.25")}&right={jade("rectangle.35")}", [91, 48]), ("/", [180, 166]))
+  by_button = degrees_after(address, tab => {
+    tab.click("Stop dead")
+    wait(3s)
+  })
+
+  by_hand = degrees_after(address, tab => {
+    press_on_stage(tab)
+    wait(1s)
+    tab.pointer_up()
+    wait(400ms)
+  })
+
+  for lane in 0..2 {
+    expect (by_button[lane] - expected[lane]).abs() <= 2
+    expect (by_hand[lane] - by_button[lane]).abs() <= 10
+  }
+}
+
+test "swinging the stand to and fro is no stop, until the hand holds still" {
+  set_time_limit(240s)
+  (pixels, frames_a_swing) = each((200.0, 240), (100.0, 180))
+  tab = open_still()
+  tab.set_frame_rate(60)
+  press_on_stage(tab)
+  for frame in 1..=2 * frames_a_swing {
+    x = pixels * (tau * F64(frame) / F64(frames_a_swing)).sin()
+    tab.point_at(css("canvas"), 400.0 + x, 200.0)
+    wait(1s / 60)
+    if frame % 10 == 0 { expect line(tab, "Wound on after a stop") == ["–", "–"] }
+  }
+
+  wait(1s)
+  expect degrees_wound(tab).size == 2
 }
