@@ -67,19 +67,16 @@ pub fn toggle_slow_motion() { @is_slow = not @is_slow }
 pub fn grab(event: PointerEvent) {
   if event.button != 0 { return }
   if_canceled: Drive = if @is_motor_on { @stand.drive } else { :flick(@stand.speed) }
-
-  // The stand slips a little in the hand, or it would be jerked backward.
-  drive(:hand(@stand.angle + @stand.speed / 14.0))
+  @stand.grab()
   @grip = Grip { pointer: event.id, x: event.x, swipe: Flick(), if_canceled }
 }
 
 pub fn drag(event: PointerEvent) {
-  :hand(angle) = @stand.drive else return
   if edit @grip is some(held) and held.pointer == event.id {
     moved = event.x - held.x
     held.x = event.x
     held.swipe.add(Motion { x: event.x, y: event.y, dx: moved, pointer_count: 1 }, event.time_stamp)
-    @stand.drive = :hand(angle + moved * radians_per_pixel)
+    @stand.drag(moved * radians_per_pixel)
   }
 }
 

@@ -1,5 +1,6 @@
 import ../rules/presets { Preset }
 import ../rules/samples { costume, cut_of, size_of, tier }
+import ../rules/tiers { Shape }
 import ./cloth { Rig, random_cut, rig_for }
 import ./turntable { Drive }
 
@@ -66,6 +67,51 @@ test "a skirt winds on as far as its hem gets past its waist, the way that it wa
   expect record.report.best?.wind is some(wind) and wind.is_near(furthest, 0.02)
 }
 
+type Stop = brake | press | drag_and_hold | run_down
+
+// Returns the figure, and the furthest that the hem was seen ahead with the stand still.
+fn wind_after(stop: Stop, take rig: Rig) -> (F64, F64) {
+  var record = Record(), furthest = 0.0, still_looks = 0
+  way = if rig.stand.speed < 0.0 { -1.0 } else { 1.0 }
+  record.observe(rig.cloth, rig.stand)
+  match stop {
+    :brake => rig.stand.drive = :brake
+    :run_down => rig.stand.drive = :coast
+    :press => rig.stand.grab()
+    :drag_and_hold => {
+      rig.stand.grab()
+      rig.stand.drag(way)
+    }
+  }
+
+  while still_looks < 90 {
+    rig.run(copy rig.stand.drive, 1.0 / 60.0)
+    record.observe(rig.cloth, rig.stand)
+    if not rig.stand.is_still() { continue }
+    furthest = max(furthest, way * rig.reading().twist)
+    still_looks += 1
+  }
+
+  (record.report.best?.wind else panic("it has stopped"), furthest)
+}
+
+test "however it's stopped, a skirt winds as far as its hem gets ahead, and a press is a dead stop" {
+  set_time_limit(120s)
+  seed = each(0..12)
+
+  // The shorter a skirt is, the sooner its hem turns back.
+  short = cut_of([tier(Shape.all[seed % 6], 8 + 3 * seed)])
+  var rig = rig_for(each(short, random_cut(seed)))
+  rig.run(:motor((if seed % 2 == 0 { 1.0 } else { -1.0 }) * (2.0 + 0.9 * F64(seed))), 2.0)
+  winds = Stop.all.map(stop => {
+    (wind, furthest) = wind_after(stop, rig)
+    expect wind.is_near(furthest, 0.02)
+    wind
+  })
+
+  expect winds[Int(Stop.press)].is_near(winds[Int(Stop.brake)], 0.02)
+}
+
 // Whether a stand would go on standing still, if it were left as it is.
 fn stays_still(take stand: Turntable) -> Bool {
   for _ in 0..100 {
@@ -76,7 +122,7 @@ fn stays_still(take stand: Turntable) -> Bool {
   true
 }
 
-type Step = flick(i8) | motor(i8) | drag(i8) | coast | brake | clear
+type Step = flick(i8) | motor(i8) | press | drag(i8) | coast | brake | clear
 type Steps = List<(Step, u8)> where it.size <= 6
 
 test "however the stand is driven, winding is reported just when a measured spin has ended" (
@@ -85,11 +131,16 @@ test "however the stand is driven, winding is reported just when a measured spin
   set_time_limit(120s)
   cloth = Cloth(cut_of([tier(:circle, 8)]))
   var stand = Turntable {}, record = Record(), has_spun = false, has_stopped = false
+  var held_ticks: Int? = none  // How long a hand has been on the stand without moving.
   for (step, ticks) in steps {
     match step {
       :flick(speed) => stand.drive = :flick(F64(speed) / 30.0)
       :motor(speed) => stand.drive = :motor(F64(speed) / 30.0)
-      :drag(angle) => stand.drive = :hand(stand.angle + F64(angle) / 100.0)
+      :press => stand.grab()
+      :drag(angle) => {
+        if held_ticks is none { stand.grab() }
+        stand.drag(F64(angle) / 100.0)
+      }
       :coast => stand.drive = :coast
       :brake => stand.drive = :brake
       :clear => {
@@ -98,11 +149,22 @@ test "however the stand is driven, winding is reported just when a measured spin
       }
     }
 
-    for _ in 0..=Int(ticks) {
+    held_ticks = match step {
+      :drag(0) => held_ticks else 0
+      :press | :drag(_) => 0
+      :clear => held_ticks
+      else => none
+    }
+
+    for _ in 0..=2 * Int(ticks) {
       stand.advance()
+      held_ticks = held_ticks.map(count => count + 1)
       record.observe(cloth, stand)
       has_spun = has_spun or not stand.is_still()
-      has_stopped = has_stopped or (has_spun and stays_still(stand))
+
+      // A hand that has been still for under 0.4 seconds may be only turning back.
+      is_lingering = held_ticks is some(count) and count < 240
+      has_stopped = has_stopped or (has_spun and stays_still(stand) and not is_lingering)
       expect (record.report.best?.wind is not none) == has_stopped
     }
   }

@@ -37,6 +37,14 @@ fn Turntable.wanted_speed(self) -> F64 {
   }
 }
 
+// The stand slips a little in the hand, or it would be jerked backward.
+pub fn Turntable.grab(edit self) { @drive = :hand(@angle + @speed / 14.0) }
+
+// Moves the hand that has grabbed it.
+pub fn Turntable.drag(edit self, radians: F64) {
+  if @drive is :hand(angle) { @drive = :hand(angle + radians) }
+}
+
 pub fn Turntable.advance(edit self) {
   match @drive {
     :coast => @approach(0.7 + 0.1 * @speed.abs())
