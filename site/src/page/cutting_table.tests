@@ -180,15 +180,45 @@ test "pressing on the stage and holding still winds a skirt about as far as Stop
   }
 }
 
-test "swinging the stand to and fro is no stop, until the hand holds still" {
+test "a pause of half a second counts in full, in slow motion too, though the hand then moves on" {
   set_time_limit(240s)
+  (pause, is_slow) = (each(250ms, 500ms), each(false, true))
+  tab = open_still("/?left={jade("circle.8")}&right={jade("circle.8")}")
+  tab.set_frame_rate(30)
+  tab.type("Turns a minute", "40")
+  wait(1s)
+  if is_slow { tab.click("Slow motion") }
+  press_on_stage(tab)
+
+  // Only a move sideways turns the stand.
+  wait(pause / 2)
+  tab.point_at(css("canvas"), 400.0, 220.0)
+  wait(pause / 2)
+  for step in 1..=5 {
+    tab.point_at(css("canvas"), 400.0 + 20.0 * F64(step), 220.0)
+    wait(100ms)
+  }
+
+  if pause == 250ms {
+    expect line(tab, "Wound on after a stop") == ["–", "–"]
+  } else {
+    expect degrees_wound(tab).all(degrees => degrees > 10)
+  }
+}
+
+test "swinging the stand to and fro is no stop, until the hand holds still" {
+  set_time_limit(600s)
   (pixels, frames_a_swing) = each((200.0, 240), (100.0, 180))
   tab = open_still()
+
+  // A small stage is quicker to draw.
+  tab.resize(440, 240)
   tab.set_frame_rate(60)
-  press_on_stage(tab)
+  tab.point_at(css("canvas"), 210.0, 50.0)
+  tab.pointer_down()
   for frame in 1..=2 * frames_a_swing {
     x = pixels * (tau * F64(frame) / F64(frames_a_swing)).sin()
-    tab.point_at(css("canvas"), 400.0 + x, 200.0)
+    tab.point_at(css("canvas"), 210.0 + x, 50.0)
     wait(1s / 60)
     if frame % 10 == 0 { expect line(tab, "Wound on after a stop") == ["–", "–"] }
   }

@@ -5,7 +5,7 @@ import ../physics/turntable { Drive, Turntable, tick }
 
 const flick_speed = 10.0
 const radians_per_pixel = 0.014
-const slow_motion = 0.25
+const slow_motion = 4
 
 // `if_canceled` carries on the spin that the hand interrupted.
 type Grip { pointer: Int, x: F64, swipe: Flick, if_canceled: Drive }
@@ -22,10 +22,11 @@ pub live rpm = (@stand.speed.abs() * 60.0 / tau).round().to_int_clamped()
 
 // Lets some time pass, and returns the stand as it was after each tick of it.
 pub fn advance(seconds: F64) -> List<Turntable> {
-  var remaining = @spare_seconds + if @is_slow { seconds * slow_motion } else { seconds }
+  slowdown = if @is_slow { slow_motion } else { 1 }
+  var remaining = @spare_seconds + seconds / F64(slowdown)
   var moving = @stand, motion = List<Turntable>()
   while remaining >= tick {
-    moving.advance()
+    moving.advance(slowdown: slowdown)
     motion.push(moving)
     remaining -= tick
   }

@@ -52,10 +52,21 @@ pub data Best { width: F64 = 0.0, height: F64 = 0.0, wind: F64? = none }
 // `best` is none until the stand has turned.
 pub data Report { manner: Manner = :hanging, width: F64 = 0.0, best: Best? = none }
 
+// `lead` is the part of the twist that the hem made by running on. The rest is the waist leaving it
+// behind, so a hem that was trailing when the stand stopped has to catch up before it winds on.
+type Hem { angle: F64, lead: F64 = 0.0 }
+
+fn hem_after(before: Hem?, stand: Turntable, twist: F64) -> Hem {
+  angle = stand.angle + twist
+  last = before else return Hem { angle }
+  Hem { angle, lead: (last.lead + angle - last.angle).clamp(min(twist, 0.0), max(twist, 0.0)) }
+}
+
 pub type Record {
   pub readonly report: Report = Report {},
   pub readonly outline: Outline = Outline {},
-  still_twist: F64? = none,  // The twist at the last look, if the stand was at rest.
+  hem: Hem? = none,  // As it was at the last look.
+  wound: F64 = 0.0,  // The hem's furthest lead in this standstill, which may not be a stop yet.
 }
 
 pub fn Record.new() -> Record { Record {} }
@@ -87,10 +98,9 @@ pub fn Record.observe(edit self, cloth: Cloth, stand: Turntable) {
   limit = 2.0 * (cloth.rows.map(row => row.reach).max() else panic("a skirt has rows"))
   (@report.manner, @report.width) = (manner_of(reading, limit, cloth.form), reading.width)
 
-  // A hem that was trailing when the stand stopped has to catch up before it winds on.
-  twist = reading.twist.abs()
-  wound = if @still_twist is some(before) and twist > before { twist } else { 0.0 }
-  @still_twist = if stand.is_at_rest() { twist } else { none }
+  hem = hem_after(@hem, stand, reading.twist)
+  @wound = if stand.is_still() { max(@wound, hem.lead.abs()) } else { 0.0 }
+  @hem = hem
   if cloth.is_still_a_guess() or (stand.is_still() and @report.best is none) { return }
 
   best = @report.best else Best {}
@@ -98,6 +108,6 @@ pub fn Record.observe(edit self, cloth: Cloth, stand: Turntable) {
   @report.best = Best {
     width: max(best.width, reading.width),
     height: max(best.height, reading.height),
-    wind: if stand.is_at_rest() { max(best.wind else 0.0, wound) } else { best.wind },
+    wind: if stand.is_at_rest() { max(best.wind else 0.0, @wound) } else { best.wind },
   }
 }

@@ -69,9 +69,10 @@ test "a skirt winds on as far as its hem gets past its waist, the way that it wa
 
 type Stop = brake | press | drag_and_hold | run_down
 
-// Returns the figure, and the furthest that the hem was seen ahead with the stand still.
+// Returns the figure, and the furthest that the hem was seen past its waist with the stand still.
+// Once it has caught up, it may swing past either way.
 fn wind_after(stop: Stop, take rig: Rig) -> (F64, F64) {
-  var record = Record(), furthest = 0.0, still_looks = 0
+  var record = Record(), furthest = 0.0, still_looks = 0, has_caught_up = false
   way = if rig.stand.speed < 0.0 { -1.0 } else { 1.0 }
   record.observe(rig.cloth, rig.stand)
   match stop {
@@ -87,8 +88,10 @@ fn wind_after(stop: Stop, take rig: Rig) -> (F64, F64) {
   while still_looks < 90 {
     rig.run(copy rig.stand.drive, 1.0 / 60.0)
     record.observe(rig.cloth, rig.stand)
+    twist = rig.reading().twist
+    has_caught_up = has_caught_up or way * twist > 0.0
     if not rig.stand.is_still() { continue }
-    furthest = max(furthest, way * rig.reading().twist)
+    if has_caught_up { furthest = max(furthest, twist.abs()) }
     still_looks += 1
   }
 
@@ -110,6 +113,21 @@ test "however it's stopped, a skirt winds as far as its hem gets ahead, and a pr
   })
 
   expect winds[Int(Stop.press)].is_near(winds[Int(Stop.brake)], 0.02)
+}
+
+test "a last twitch backward, by the hand or by Reverse, doesn't hide how far the hem runs on" {
+  var rig = rig_for(costume(Preset.swing)), record = Record()
+  record.watch(edit rig, :motor(8.0), 20)
+  if each(true, false) {
+    record.watch(edit rig, :press, 1)
+    record.watch(edit rig, :hand(rig.stand.angle - 0.014), 20)
+  } else {
+    record.watch(edit rig, :flick(-10.0), 3)
+    expect rig.stand.speed < 0.0
+    record.watch(edit rig, :brake, 20)
+  }
+
+  expect record.report.best?.wind is some(wind) and wind > 2.8
 }
 
 // Whether a stand would go on standing still, if it were left as it is.

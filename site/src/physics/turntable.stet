@@ -11,6 +11,9 @@ pub const turntable_radius = 0.3
 
 const still_speed = 0.05
 
+// A hand that's still for less than these 0.4 seconds may be only lingering as it turns back.
+const ticks_to_stop = 240
+
 const motor_push = 16.0
 const hand_push = 120.0
 const brake_push = 90.0
@@ -19,42 +22,56 @@ pub type Drive =
   | coast
   | flick(speed: F64)  // Gets up to this speed, and then coasts.
   | motor(speed: F64)
-  | hand(angle: F64)  // Follows a hand that's holding it.
+  | press             // Stops dead under a hand that hasn't moved yet.
+  | hand(angle: F64)  // Follows a hand that has moved.
   | brake
 
-pub data Turntable { angle: F64 = 0.0, speed: F64 = 0.0, drive: Drive = :coast }
+pub data Turntable {
+  angle: F64 = 0.0,
+  speed: F64 = 0.0,
+  drive: Drive = :coast,
+  held_ticks: Int = 0,  // How long a hand on it has kept still, in ticks of real time.
+}
 
 pub fn Turntable.is_still(self) -> Bool { @speed.abs() < still_speed }
 
 // A stand that's being turned back is still for a moment, but it isn't at rest.
-pub fn Turntable.is_at_rest(self) -> Bool { @is_still() and @wanted_speed().abs() < still_speed }
+pub fn Turntable.is_at_rest(self) -> Bool {
+  may_turn_back = @drive is :press | :hand(_) and @held_ticks < ticks_to_stop
+  @is_still() and @wanted_speed().abs() < still_speed and not may_turn_back
+}
 
 fn Turntable.wanted_speed(self) -> F64 {
   match @drive {
-    :coast | :brake => 0.0
+    :coast | :press | :brake => 0.0
     :flick(speed) | :motor(speed) => speed
     :hand(angle) => (angle - @angle) * 14.0
   }
 }
 
-// The stand slips a little in the hand, or it would be jerked backward.
-pub fn Turntable.grab(edit self) { @drive = :hand(@angle + @speed / 14.0) }
+pub fn Turntable.grab(edit self) { (@drive, @held_ticks) = (:press, 0) }
 
 // Moves the hand that has grabbed it.
 pub fn Turntable.drag(edit self, radians: F64) {
-  if @drive is :hand(angle) { @drive = :hand(angle + radians) }
+  if radians == 0.0 { return }
+
+  // At first the stand slips a little in the hand, or it would be jerked backward.
+  from = if @drive is :hand(angle) { angle } else { @angle + @speed / 14.0 }
+  (@drive, @held_ticks) = (:hand(from + radians), 0)
 }
 
-pub fn Turntable.advance(edit self) {
+// In slow motion, a tick takes `slowdown` times as long, but a hand is as quick as ever.
+pub fn Turntable.advance(edit self, slowdown: Int = 1) {
   match @drive {
     :coast => @approach(0.7 + 0.1 * @speed.abs())
     :flick(_) => if @approach(2.0 * motor_push) { @drive = :coast }
     :motor(_) => @approach(motor_push)
     :hand(_) => @approach(hand_push)
-    :brake => @approach(brake_push)
+    :press | :brake => @approach(brake_push)
   }
 
   @angle += @speed * tick
+  @held_ticks += slowdown
 }
 
 // Changes speed by as much as `push` allows in one tick, and says whether that was enough.
