@@ -1,4 +1,4 @@
-import test_tabs { css, open_tab, wait }
+import test_tabs { BoundingBox, css, open_tab, wait }
 import ./page/visit { open_still, rpm, text_of }
 
 with test_tabs
@@ -43,6 +43,33 @@ test "the page fits a phone, even with the fullest skirt that can be cut" {
   tab.resize(360, 740)
   expect text_of(tab, ".limit") == limits
   expect not tab.overflows_horizontally(css("html"))
+}
+
+test "from 320 pixels up, every button's words are inside it, and clear of its picture" {
+  set_time_limit(240s)
+
+  // Choosing a costume over a named skirt brings up Undo, and Flamenco has three tiers.
+  tab = open_still("/?left_name=Gala")
+  tab.click("Flamenco")
+  for width in List.filled_by(30, step => 320 + 4 * step) + [480, 575, 576, 959, 960, 1280, 1600] {
+    tab.resize(width, 800)
+    expect tab.is_visible("Undo")
+    expect not tab.overflows_horizontally(css("html, .choices, button"))
+
+    pictures = tab.bounding_boxes(css(".shapes svg"))
+    words = tab.bounding_boxes(css(".shapes span"))
+    expect words.size == 18
+    for at, button in tab.bounding_boxes(css(".shapes button")) {
+      expect is_inside(words[at], button) and not words[at].overlaps(pictures[at])
+    }
+  }
+}
+
+fn is_inside(inner: BoundingBox, outer: BoundingBox) -> Bool {
+  outer.x <= inner.x
+    and inner.x + inner.width <= outer.x + outer.width
+    and outer.y <= inner.y
+    and inner.y + inner.height <= outer.y + outer.height
 }
 
 test "nothing that's done at random breaks the page" {

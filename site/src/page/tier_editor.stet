@@ -55,7 +55,7 @@ view TierCard(index: Size, tier: Tier) {
           on.click={wardrobe.restyle_tier(index, shape, tier.fullness)}
         >
           <Piece panel={Panel { shape, top: 170, depth: 400 }} count={6}/>
-          {shape.label}
+          <span>{shape.label}</span>
         </button>
       }
     </div>
