@@ -147,15 +147,23 @@ hgroup p { color: var(--faint) }
 .name { display: grid; grid-template-columns: auto minmax(0, 1fr); gap: 0.75rem; align-items: center }
 .name > input { grid-column: auto; background: var(--night) }
 
+/* The columns are equal, unless a button's words need more than their share. */
 .choices { display: grid; grid-template-columns: repeat(3, 1fr); gap: 0.3rem }
 .choices.five { grid-template-columns: repeat(5, 1fr) }
-.choices button { min-width: 0; padding-inline: 0.2rem; font-size: 0.8rem }
+.choices button { min-width: max-content; padding-inline: 0.2rem; font-size: 0.8rem }
 .choices small { color: var(--faint); font-size: 0.7rem }
 .choices.four { grid-template-columns: repeat(4, 1fr) }
 .choices.six { grid-template-columns: repeat(6, 1fr) }
 
 .shapes button { height: 2.5rem; gap: 0.3rem; justify-content: start }
 .shapes .piece { flex: none; width: 2.2rem; height: 1.6rem }
+
+/* On a small phone, the shapes and the fabrics go two to a row. */
+@media (width < 24rem) {
+  .choices { grid-template-columns: repeat(2, 1fr) }
+  .choices.five { column-gap: 0.15rem }
+  .five button { padding-inline: 0.1rem }
+}
 
 /* This fits in the gap under the heading, or a length's slider would jump as it was dragged. */
 .tiers > :is(h2, .taken-up) { grid-area: 1 / 1 }
