@@ -117,3 +117,39 @@ test "Reverse turns back any spin, and leaves a motor running at its speed" {
     expect if is_motor { speeds[10] == 70 } else { 80 < speeds[10] < 96 }
   }
 }
+
+// The stand's speed is shown without a sign, so a turn back is a fall to nearly nothing.
+fn turns_back_to(tab: BrowserTab, chosen: Int, is_slowed: Bool) -> Bool {
+  speeds = List.filled_by(if is_slowed { 50 } else { 15 }, _ => {
+    wait(100ms)
+    visit.rpm(tab)
+  })
+
+  speeds.any(speed => speed < 10) and speeds.last() == chosen
+}
+
+test "a speed that's chosen just after Reverse is run the other way" {
+  set_time_limit(240s)
+  (is_slowed, delay) = each((true, 1s), (false, 300ms))
+  tab = open_still()
+  tab.click("Keep spinning")
+  wait(2s)
+  if is_slowed { tab.click("Slow motion") }
+  tab.click("Reverse")
+  wait(delay)
+  expect visit.rpm(tab) > 15
+  tab.type("Turns a minute", "95")
+  expect turns_back_to(tab, 95, is_slowed)
+}
+
+test "Keep spinning carries on turning back a flick that has just been reversed" {
+  set_time_limit(240s)
+  tab = open_still()
+  tab.click("Flick")
+  wait(1s)
+  for label in ["Slow motion", "Reverse"] { tab.click(label) }
+  wait(300ms)
+  expect visit.rpm(tab) > 15
+  tab.click("Keep spinning")
+  expect turns_back_to(tab, 70, true)
+}
