@@ -3,7 +3,6 @@ import math { tau }
 import extra/gestures { Flick, Motion }
 import ../physics/turntable { Drive, Turntable, tick }
 
-const flick_speed = 10.0
 const radians_per_pixel = 0.014
 const slow_motion = 4
 
@@ -40,17 +39,9 @@ fn drive(how: Drive) {
   @stand.drive = how
 }
 
-// Which way the stand is going, as 1 or -1. One that's nearly still counts as going forward.
-fn way() -> F64 {
-  if @stand.speed < -0.5 { -1.0 } else { 1.0 }
-}
+pub fn flick() { drive(@stand.flicked()) }
 
-// A flick adds to whatever spin there is already.
-pub fn flick() { drive(:flick(@stand.speed + way() * flick_speed)) }
-
-pub fn turn_back() {
-  drive(if @stand.drive is :motor(speed) { :motor(-speed) } else { :flick(-way() * flick_speed) })
-}
+pub fn turn_back() { drive(@stand.reversed()) }
 
 pub fn stop_dead() { drive(:brake) }
 
@@ -60,14 +51,14 @@ pub fn toggle_motor() {
 
 pub fn run_motor(turns_a_minute: Int) {
   @motor_rpm = turns_a_minute
-  drive(:motor(way() * F64(turns_a_minute) * tau / 60.0))
+  drive(@stand.motor_at(F64(turns_a_minute) * tau / 60.0))
 }
 
 pub fn toggle_slow_motion() { @is_slow = not @is_slow }
 
 pub fn grab(event: PointerEvent) {
   if event.button != 0 { return }
-  if_canceled: Drive = if @is_motor_on { @stand.drive } else { :flick(@stand.speed) }
+  if_canceled = @stand.resumed()
   @stand.grab()
   @grip = Grip { pointer: event.id, x: event.x, swipe: Flick(), if_canceled }
 }

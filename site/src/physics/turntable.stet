@@ -14,6 +14,8 @@ const still_speed = 0.05
 // A hand that's still for less than these 0.4 seconds may be only lingering as it turns back.
 const ticks_to_stop = 240
 
+const flick_speed = 10.0
+
 const motor_push = 16.0
 const hand_push = 120.0
 const brake_push = 90.0
@@ -47,6 +49,39 @@ fn Turntable.wanted_speed(self) -> F64 {
     :flick(speed) | :motor(speed) => speed
     :hand(angle) => (angle - @angle) * 14.0
   }
+}
+
+// Which way the stand is going, as 1 or -1. One that's nearly still counts as going forward.
+fn Turntable.way(self) -> F64 {
+  if @speed < -0.5 { -1.0 } else { 1.0 }
+}
+
+pub fn Turntable.motor_at(self, speed: F64) -> Drive {
+  // Choosing a speed never changes which way the stand is to turn. That's the way that a flick or
+  // the motor is taking it, however it's turning just now, or else the way that it's coasting.
+  spec forward = result == :motor(speed)
+  spec backward = result == :motor(-speed)
+  claim if speed > 0.0 and @drive is :flick(aim) | :motor(aim) and aim.abs() >= still_speed {
+    if aim > 0.0 { forward } else { backward }
+  }
+
+  claim if speed > 0.0 and @drive == :coast and not @is_still() {
+    if @speed < 0.0 { backward } else { forward }
+  }
+
+  :motor(@way() * speed)
+}
+
+// A flick adds to whatever spin there is already.
+pub fn Turntable.flicked(self) -> Drive { :flick(@speed + @way() * flick_speed) }
+
+pub fn Turntable.reversed(self) -> Drive {
+  if @drive is :motor(speed) { :motor(-speed) } else { :flick(-@way() * flick_speed) }
+}
+
+// What would carry on this spin after an interruption.
+pub fn Turntable.resumed(self) -> Drive {
+  if @drive is :motor(_) { @drive } else { :flick(@speed) }
 }
 
 pub fn Turntable.grab(edit self) { (@drive, @held_ticks) = (:press, 0) }

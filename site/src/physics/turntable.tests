@@ -24,3 +24,43 @@ test "it comes to rest where a hand holds it" {
   stand.run(1.5)
   expect stand.is_still() and stand.angle.is_near(-1.0, 0.001)
 }
+
+// Which way a stand last turns if it's left alone, as 1 or -1, or 0 if it doesn't turn at all.
+fn way_in_the_end(take stand: Turntable) -> Int {
+  var way = 0
+  for _ in 0..1200 {
+    if not stand.is_still() {
+      way = if stand.speed > 0.0 { 1 } else { -1 }
+    }
+
+    stand.advance()
+  }
+
+  way
+}
+
+type Step = choose_speed(u8) | flick | reverse | scroll_past | swipe(i8) | motor_off | stop_dead
+
+test "of the controls, only Reverse changes which way the stand is to turn, and it always does" (
+  steps: List<(Step, u8)>,
+) {
+  var stand = Turntable {}
+  for (step, ticks) in steps {
+    before = way_in_the_end(stand)
+    stand.drive = match step {
+      :choose_speed(extra) => stand.motor_at(2.0 + F64(extra) / 25.0)
+      :flick => stand.flicked()
+      :reverse => stand.reversed()
+      :scroll_past => stand.resumed()
+      :swipe(speed) => :flick(F64(speed) / 9.0)
+      :motor_off => :coast
+      :stop_dead => :brake
+    }
+
+    if before != 0 and step is :choose_speed(_) | :flick | :reverse | :scroll_past {
+      expect way_in_the_end(stand) == if step == :reverse { -before } else { before }
+    }
+
+    for _ in 0..2 * Int(ticks) { stand.advance() }
+  }
+}
