@@ -51,9 +51,15 @@ fn Turntable.wanted_speed(self) -> F64 {
   }
 }
 
-// Which way the stand is going, as 1 or -1. One that's nearly still counts as going forward.
+// Which way the stand is to turn, as 1 or -1. While it's being turned back, that isn't yet the way
+// that it's going. One that's left standing still is to go forward.
 fn Turntable.way(self) -> F64 {
-  if @speed < -0.5 { -1.0 } else { 1.0 }
+  heading = match @drive {
+    :flick(speed) | :motor(speed) if speed.abs() >= still_speed => speed
+    else => @speed
+  }
+
+  if heading <= -still_speed { -1.0 } else { 1.0 }
 }
 
 pub fn Turntable.motor_at(self, speed: F64) -> Drive {
@@ -72,8 +78,10 @@ pub fn Turntable.motor_at(self, speed: F64) -> Drive {
   :motor(@way() * speed)
 }
 
-// A flick adds to whatever spin there is already.
-pub fn Turntable.flicked(self) -> Drive { :flick(@speed + @way() * flick_speed) }
+// A flick adds to whatever spin there is already, unless that spin is being turned back.
+pub fn Turntable.flicked(self) -> Drive {
+  :flick(@way() * (max(@way() * @speed, 0.0) + flick_speed))
+}
 
 pub fn Turntable.reversed(self) -> Drive {
   if @drive is :motor(speed) { :motor(-speed) } else { :flick(-@way() * flick_speed) }
@@ -81,7 +89,7 @@ pub fn Turntable.reversed(self) -> Drive {
 
 // What would carry on this spin after an interruption.
 pub fn Turntable.resumed(self) -> Drive {
-  if @drive is :motor(_) { @drive } else { :flick(@speed) }
+  if @drive is :flick(_) | :motor(_) { @drive } else { :flick(@speed) }
 }
 
 pub fn Turntable.grab(edit self) { (@drive, @held_ticks) = (:press, 0) }
