@@ -326,3 +326,44 @@ test "a link that was cut off in the middle of a name's character still opens" {
   expect tab.attribute("Tango", "aria-pressed") == "true"
   expect names_on(tab)[0].starts_with("Zoë")
 }
+
+fn type_keys(tab: BrowserTab, text: Str) {
+  for letter in text.chars {
+    tab.press(if letter == ' ' { "space" } else { "{letter}" })
+  }
+}
+
+fn expect_left_name(tab: BrowserTab, name: Str) {
+  expect tab.value("Name") == name and names_on(tab) == [name, "Ballroom"]
+  expect tab.address().contains("&left_name={name.replace(" ", "%20")}&")
+}
+
+test "Ctrl+Z takes back a paste that was cut to fit, and Ctrl+Shift+Z makes it again" {
+  set_time_limit(120s)
+  tab = open_still()
+  tab.focus("Name")
+  type_keys(tab, "Spring gala")
+  tab.press("ctrl+a")
+  tab.paste("Name", "Midsummer night waltz in blue")
+  expect_left_name(tab, "Midsummer night waltz in")
+  tab.press("ctrl+z")
+  expect_left_name(tab, "Spring gala")
+  tab.press("ctrl+shift+z")
+  expect_left_name(tab, "Midsummer night waltz in")
+}
+
+test "after a costume has cleared a name, the keys leave it clear, and the page's Undo restores it" {
+  set_time_limit(120s)
+  tab = open_still()
+  tab.focus("Name")
+  type_keys(tab, "Spring gala")
+  tab.click("Tango")
+  if each(false, true) { tab.focus("Name") }
+  for key in ["ctrl+z", "ctrl+shift+z"] {
+    tab.press(key)
+    expect names_on(tab) == ["Tango", "Ballroom"] and tab.value("Name") == ""
+  }
+
+  tab.click("Undo")
+  expect is_spring_gala(tab)
+}
