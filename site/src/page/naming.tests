@@ -1,3 +1,4 @@
+import random
 import test_tabs { BrowserTab, css, wait }
 import ./visit { line, names_on, open_still, text_of }
 
@@ -366,4 +367,51 @@ test "after a costume has cleared a name, the keys leave it clear, and the page'
 
   tab.click("Undo")
   expect is_spring_gala(tab)
+}
+
+type Edit =
+  | word
+  | paste
+  | select_all
+  | backspace
+  | home
+  | costume
+  | leave
+  | other_skirt
+  | undo
+  | redo
+
+test "however a name was edited, the keys give its skirt only a name that it has had" {
+  set_time_limit(240s)
+  var rng = random.new(each(1, 2, 3, 4)), lane = 0
+  var had: List<(Int, Text)> = [(0, ""), (1, "")]
+  tab = open_still()
+  tab.focus("Name")
+  for _ in 0..5 {
+    var edits: List<Edit> = Edit.all + [Edit.undo, Edit.undo, Edit.redo]
+    rng.shuffle(edit edits)
+    for step in edits {
+      if step is :word | :select_all | :backspace | :home { tab.focus("Name") }
+      match step {
+        :word => type_keys(tab, "Act  {rng.below(10)} ")
+        :paste => tab.paste("Name", "Midsummer night waltz in blue")
+        :select_all => tab.press("ctrl+a")
+        :backspace | :home => tab.press(step.name)
+        :costume => tab.click("Tango")
+        :leave => tab.click("Jade")
+        :other_skirt => {
+          lane = 1 - lane
+          tab.click(["Left skirt", "Right skirt"][lane])
+        }
+        :undo => tab.press("ctrl+z")
+        :redo => tab.press("ctrl+shift+z")
+      }
+
+      // The box has the whole name, and nothing more.
+      name = tab.value("Name").words().list().join(" ")
+      expect name.size <= 24
+      expect name == "" or names_on(tab)[lane].cut_text(" (").0 == name
+      if step is :undo | :redo { expect had.has((lane, name)) } else { had.push((lane, name)) }
+    }
+  }
 }
