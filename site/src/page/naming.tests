@@ -369,6 +369,30 @@ test "after a costume has cleared a name, the keys leave it clear, and the page'
   expect is_spring_gala(tab)
 }
 
+test "a run of typing is undone at once, with the caret put back, and a refused key is no step" {
+  set_time_limit(120s)
+  tab = open_still("/?left_name=night%20waltz%20in")
+  tab.focus("Name")
+  tab.press("home")
+  type_keys(tab, "Midsummer ")
+  tab.press("end")
+  type_keys(tab, "x")
+  tab.press("ctrl+z")
+  expect_left_name(tab, "night waltz in")
+  tab.press("ctrl+y")
+  expect_left_name(tab, "Midsummer night waltz in")
+  tab.press("ctrl+z")
+  type_keys(tab, "A ")
+  expect_left_name(tab, "A night waltz in")
+
+  // The keys work from another control too.
+  tab.click("Jade")
+  tab.press("ctrl+z")
+  expect_left_name(tab, "night waltz in")
+  tab.press("ctrl+shift+z")
+  expect_left_name(tab, "A night waltz in")
+}
+
 type Edit =
   | word
   | paste
