@@ -439,3 +439,24 @@ test "however a name was edited, the keys give its skirt only a name that it has
     }
   }
 }
+
+test "a character that can't be seen neither makes a name nor tells two apart" {
+  set_time_limit(120s)
+  (query, left, right) = each(
+    ("left_name=Gala&right_name=Gala%E2%80%8B", "Gala (left)", "Gala (right)"),
+    ("left_name=Ballroom%E2%80%8E", "Ballroom (left)", "Ballroom"),
+    ("left_name=%E2%80%8B", "Swing", "Ballroom"),
+  )
+  tab = open_still("/?{query}")
+  seen = names_on(tab).map(name => name.replace("\u{200b}", "").replace("\u{200e}", ""))
+  expect seen == [left, right]
+}
+
+test "an emoji keeps its joiner, on the page and in a copied link" {
+  set_time_limit(120s)
+  singer = "%F0%9F%91%A9%E2%80%8D%F0%9F%8E%A4"
+  tab = open_still("/?left_name={singer}")
+  expect names_on(tab) == ["👩\u{200d}🎤", "Ballroom"]
+  tab.click("Copy link")
+  expect (tab.copied() else "").contains("&left_name={singer}&")
+}
