@@ -29,6 +29,20 @@ test "a name has 24 characters in any alphabet, and none is cut in two" {
   expect GivenName(character.repeat(each(24, 25, 1000))).text == character.repeat(24)
 }
 
+test "a word keeps its invisible characters, which take no room, but they make no word alone" {
+  // Persian needs a non-joiner, a red heart a selector, and Scotland's flag its tags.
+  word = each(
+    "می\u{200c}خواهم",
+    "\u{2764}\u{fe0f}",
+    "🏴\u{e0067}\u{e0062}\u{e0073}\u{e0063}\u{e0074}\u{e007f}",
+    "\u{200b}".repeat(30) + "W".repeat(24),
+  )
+  expect GivenName(word).text == word and kept_before_caret(word, "") == word
+  expect GivenName("\u{200e} {word} \u{200b}\u{2800}").text == word
+  expect GivenName("\u{200b} \u{3164}\u{200d}") == no_name
+  expect GivenName("W".repeat(23) + " \u{200b}W").text == "W".repeat(23)
+}
+
 type Key = space | wide_space | character(u8)
 
 fn Key.text(self) -> Text {
@@ -58,7 +72,7 @@ test "a name is what a plain model makes of the keys" (first: List<Key>, second:
 test "tidying a name again changes nothing" (keys: List<Key>, ending: Text) {
   name = GivenName(keys.map(key => key.text()).join("") + ending)
   expect GivenName(name.text) == name
-  expect unicode.grapheme_count(name.text) <= 24
+  expect unicode.graphemes(name.text).list().count(character => appearance(character) != "") <= 24
 }
 
 test "a box takes what fits, and spaces that will be dropped take no room" {

@@ -1,6 +1,6 @@
 // What the two skirts are called.
-import unicode
 import ./cut { Cut }
+import ./given_name { appearance }
 import ./outfit { Outfit }
 import ./presets { preset_with }
 
@@ -14,10 +14,10 @@ pub fn names_of(left: Outfit, right: Outfit) -> List<Text> {
   claim if left.name.text == "" { result[0] == unnamed[0] }
   claim if right.name.text == "" { result[1] == unnamed[1] }
 
-  // Her name is used as it is, unless it's the other skirt's too.
+  // Her name is used as it is, unless it looks like the other skirt's.
   spec wanted_left = if left.name.text == "" { unnamed[0] } else { left.name.text }
   spec wanted_right = if right.name.text == "" { unnamed[1] } else { right.name.text }
-  spec is_shared = unicode.nfc(wanted_left) == unicode.nfc(wanted_right)
+  spec is_shared = appearance(wanted_left) == appearance(wanted_right)
   claim if left.name.text != "" {
     result[0] == if is_shared { "{left.name.text} (left)" } else { left.name.text }
   }
@@ -29,16 +29,13 @@ pub fn names_of(left: Outfit, right: Outfit) -> List<Text> {
   usual = usual_names_of(left.cut, right.cut)
   on_left = if left.is_named() { left.name.text } else { usual[0] }
   on_right = if right.is_named() { right.name.text } else { usual[1] }
-  if not read_alike(on_left, on_right) { return [on_left, on_right] }
+  if appearance(on_left) != appearance(on_right) { return [on_left, on_right] }
 
   [
     if left.is_named() { "{on_left} (left)" } else { on_left },
     if right.is_named() { "{on_right} (right)" } else { on_right },
   ]
 }
-
-// An accent may be typed as part of its letter or after it.
-fn read_alike(one: Str, other: Str) -> Bool { unicode.nfc(one) == unicode.nfc(other) }
 
 // What the left skirt and the right one are called if she hasn't named them.
 pub fn usual_names_of(left: Cut, right: Cut) -> List<Text> {

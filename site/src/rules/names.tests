@@ -1,3 +1,4 @@
+import unicode
 import ./given_name { GivenName }
 import ./presets { Preset }
 
