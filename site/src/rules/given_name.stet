@@ -6,6 +6,8 @@ const max_characters = 24
 
 // The text is empty if she hasn't given one.
 pub type GivenName { pub readonly text: Text }
+  // A name is never a blank.
+  claim @text == "" or shows(@text)
 
 pub const no_name = GivenName { text: "" }
 

@@ -8,6 +8,7 @@ import ./presets { preset_with }
 pub fn names_of(left: Outfit, right: Outfit) -> List<Text> {
   // A dancer can always tell which skirt is meant.
   claim result.size == 2 and result[0] != result[1]
+  tested claim appearance(result[0]) != appearance(result[1])
 
   // A skirt with an empty box is called what it always was, whatever the other is named.
   spec unnamed = usual_names_of(left.cut, right.cut)
