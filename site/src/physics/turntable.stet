@@ -32,7 +32,7 @@ pub data Turntable {
   angle: F64 = 0.0,
   speed: F64 = 0.0,
   drive: Drive = :coast,
-  held_ticks: Int = 0,  // How long a hand on it has kept still, in ticks of real time.
+  held_ticks: Int = 0,  // Since it was last grabbed or dragged, in ticks of real time.
 }
 
 pub fn Turntable.is_still(self) -> Bool { @speed.abs() < still_speed }
