@@ -1,6 +1,6 @@
 import math { tau }
 import test_tabs { BrowserTab, css, wait }
-import ./visit { line, nudge, number_in, open_still, text_of }
+import ./visit { line, nudge, number_in, open_still, press_on_stage, text_of }
 
 with test_tabs
 
@@ -151,11 +151,6 @@ fn degrees_after(address: Str, stop: fn(BrowserTab)) -> List<Int> {
   wound
 }
 
-fn press_on_stage(tab: BrowserTab) {
-  tab.point_at(css("canvas"), 400.0, 200.0)
-  tab.pointer_down()
-}
-
 fn jade(tier: Str) -> Text { "4-cotton-plain-jade-solid-{tier}.100" }
 
 test "pressing on the stage and holding still winds a skirt about as far as Stop dead does" {
@@ -214,8 +209,7 @@ test "swinging the stand to and fro is no stop, until the hand holds still" {
   // A small stage is quicker to draw.
   tab.resize(440, 240)
   tab.set_frame_rate(60)
-  tab.point_at(css("canvas"), 210.0, 50.0)
-  tab.pointer_down()
+  press_on_stage(tab, x: 210.0, y: 50.0)
   for frame in 1..=2 * frames_a_swing {
     x = pixels * (tau * F64(frame) / F64(frames_a_swing)).sin()
     tab.point_at(css("canvas"), 210.0 + x, 50.0)

@@ -1,5 +1,5 @@
 import test_tabs { BrowserTab, css, wait }
-import ./visit { line, nudge, number_in, open_still, text_of }
+import ./visit { copied_link, line, nudge, number_in, open_still, text_of }
 
 with test_tabs
 
@@ -44,10 +44,9 @@ test "new measurements sew both skirts again, clear the outlines, and go in the 
   wait(1s)
   expect text_of(tab, ".widest") == "– | –" and tab.count(css(".legend")) == 0
   for lane, waist in waists { expect waist_in(tab, F64(lane)) > 1.15 * waist }
-  tab.click("Copy link")
-  query = (tab.copied() else "").cut('?').1 else panic("the link has no query")
-  expect query.ends_with("&size=85.110.100")
-  for window in [tab, open_still("/?{query}")] {
+  address = copied_link(tab)
+  expect address.ends_with("&size=85.110.100")
+  for window in [tab, open_still(address)] {
     expect size_on(window) == "85.110.100"
     expect text_of(window, ".pattern h3") == "Swing | Ballroom"
     expect text_of(window, ".limit") == "151 cm | 171 cm"

@@ -1,6 +1,6 @@
 import random
 import test_tabs { BrowserTab, css, wait }
-import ./visit { line, names_on, open_still, text_of }
+import ./visit { copied_link, line, names_on, open_still, text_of, type_keys }
 
 with test_tabs
 
@@ -74,7 +74,7 @@ test "a skirt takes her name as she types it, and nothing else changes" {
   tab.focus("Name")
   var typed = ""
   for letter in "Spring gala".chars {
-    tab.press(if letter == ' ' { "space" } else { "{letter}" })
+    type_keys(tab, "{letter}")
     typed.push_char(letter)
     expect tab.value("Name") == typed and names_on(tab) == [typed.trim(), "Ballroom"]
   }
@@ -153,11 +153,10 @@ test "any name is shown as plain text, and comes back from a reload and a copied
   expect names_on(tab) == [left, right] and tab.count(css("b")) == 0
   tab.reload()
   expect names_on(tab) == [left, right]
-  tab.click("Copy link")
-  query = (tab.copied() else "").cut('?').1 else panic("the link has no query")
+  address = copied_link(tab)
   tab.close()
 
-  friend = open_still("/?{query}")
+  friend = open_still(address)
   expect names_on(friend) == [left, right]
   for (skirt, name, costume) in [
     ("Left skirt", left, "Swing"),
@@ -328,12 +327,6 @@ test "a link that was cut off in the middle of a name's character still opens" {
   expect names_on(tab)[0].starts_with("Zoë")
 }
 
-fn type_keys(tab: BrowserTab, text: Str) {
-  for letter in text.chars {
-    tab.press(if letter == ' ' { "space" } else { "{letter}" })
-  }
-}
-
 fn expect_left_name(tab: BrowserTab, name: Str) {
   expect tab.value("Name") == name and names_on(tab) == [name, "Ballroom"]
   expect tab.address().contains("&left_name={name.replace(" ", "%20")}&")
@@ -457,6 +450,5 @@ test "an emoji keeps its joiner, on the page and in a copied link" {
   singer = "%F0%9F%91%A9%E2%80%8D%F0%9F%8E%A4"
   tab = open_still("/?left_name={singer}")
   expect names_on(tab) == ["👩\u{200d}🎤", "Ballroom"]
-  tab.click("Copy link")
-  expect (tab.copied() else "").contains("&left_name={singer}&")
+  expect copied_link(tab).contains("&left_name={singer}&")
 }

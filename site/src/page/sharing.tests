@@ -1,7 +1,7 @@
 import test_tabs { BrowserTab, css, wait }
 import ../rules/outfit { Dye }
 import ../rules/presets { Preset }
-import ./visit { hue_at, open_still, text_of }
+import ./visit { copied_link, hue_at, open_still, text_of }
 
 with test_tabs
 
@@ -11,11 +11,10 @@ test "a link has both skirts, even if it's copied straight after a change" {
   tab.click("Tango")
   tab.click("Right skirt")
   tab.type("Length of tier 1", "40")
-  tab.click("Copy link")
-  query = (tab.copied() else "").cut('?').1 else panic("the link has no query")
+  address = copied_link(tab)
   tab.close()
 
-  friend = open_still("/?{query}")
+  friend = open_still(address)
   expect text_of(friend, ".pattern h3") == "Tango | Right skirt"
   expect text_of(friend, ".limit") == "59 cm | 101 cm"  // Tango has a 184 cm hem.
   expect hue_at(friend, 0.25) == "blue"

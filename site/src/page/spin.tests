@@ -1,12 +1,11 @@
 import test_tabs { BrowserTab, css, wait }
-import ./visit { hue_at, open_still }
+import ./visit { hue_at, open_still, press_on_stage }
 
 with test_tabs
 
 // Leaves the button down. A speed is smoothed, so it takes several steps to be read in full.
 fn swipe(tab: BrowserTab, pixels_per_step: F64) {
-  tab.point_at(css("canvas"), 400.0, 200.0)
-  tab.pointer_down()
+  press_on_stage(tab)
   for step in 1..=8 {
     wait(40ms)
     tab.point_at(css("canvas"), 400.0 + pixels_per_step * F64(step), 200.0)

@@ -1,3 +1,4 @@
+// What the page's tests share: ways to open the page, to use it, and to read it back.
 import test_tabs { BrowserTab, css, open_blank_tab, wait }
 
 // Opens the page with its stand still. Few frames make the tests quick, and the cloth moves the
@@ -27,14 +28,33 @@ pub fn hue_at(tab: BrowserTab, share: F64) -> Str {
   if color.r > max(color.g, color.b) { "red" } else if color.g > color.b { "green" } else { "blue" }
 }
 
+// Leaves the button down.
+pub fn press_on_stage(tab: BrowserTab, x: F64 = 400.0, y: F64 = 200.0) {
+  tab.point_at(css("canvas"), x, y)
+  tab.pointer_down()
+}
+
 // Turns the stand by about a degree, once the skirts have come to rest.
 pub fn nudge(tab: BrowserTab) {
   wait(4s)
-  tab.point_at(css("canvas"), 400.0, 200.0)
-  tab.pointer_down()
+  press_on_stage(tab)
   tab.point_at(css("canvas"), 402.0, 200.0)
   wait(1s)
   tab.pointer_up()
+}
+
+// Types a key at a time, in whatever has the focus.
+pub fn type_keys(tab: BrowserTab, text: Str) {
+  for letter in text.chars {
+    tab.press(if letter == ' ' { "space" } else { "{letter}" })
+  }
+}
+
+// Presses Copy link, and returns what was copied as an address that another tab can open.
+pub fn copied_link(tab: BrowserTab) -> Text {
+  tab.click("Copy link")
+  query = (tab.copied() else "").cut('?').1 else panic("the link has no query")
+  "/?{query}"
 }
 
 // The two skirts' figures on one line of the table.
