@@ -1,4 +1,4 @@
-import ./physics/turntable { Drive }
+import ./physics/rig { drive_for }
 import ./rules/link
 import ./rules/measurements { Measurements, standard_size }
 import ./rules/outfit { Coloring }
@@ -7,21 +7,10 @@ import ./rules/presets { Preset }
 import ./rules/reach { widest_mm }
 import ./rules/samples { AnyCut, cut_of, extreme_sizes, tier }
 
-fn Twirler.run(edit self, edit stand: Turntable, drive: Drive, ticks: Size) {
-  stand.drive = drive
-  var motion = List<Turntable>()
-  for _ in 0..ticks {
-    stand.advance()
-    motion.push(stand)
-  }
-
-  @follow(motion)
-}
-
 // In slow motion on a fast screen, a frame can come before the next tick does.
 test "a narrower cut doesn't show the last one's width, even before it has moved" {
   var stand = Turntable {}, twirler = dress(Preset.swing.outfit().sewn_for(standard_size), stand)
-  twirler.run(edit stand, :motor(10.0), 3000)
+  twirler.follow(drive_for(edit stand, :motor(10.0), 3000))
   expect twirler.report().width > 1.2
 
   // Tango's hem is 184 cm round.
@@ -42,8 +31,8 @@ test "whatever is done to a skirt, its figures stay within what its pattern allo
   var stand = Turntable {}, twirler = dress(outfit.sewn_for(size), stand)
   for step in steps {
     match step {
-      :spin(speed) => twirler.run(edit stand, :flick(4.0 * F64(speed)), 300)
-      :stop => twirler.run(edit stand, :brake, 100)
+      :spin(speed) => twirler.follow(drive_for(edit stand, :flick(4.0 * F64(speed)), 300))
+      :stop => twirler.follow(drive_for(edit stand, :brake, 100))
       :recut(sample) => outfit.cut = sample.cut()
       :resize(new_size) => size = new_size
       :recolor(coloring) => outfit.coloring = coloring
@@ -72,8 +61,8 @@ test "a skirt from an old link moves as it always has" {
   )
   outfit = link.parse(text) else panic("that link used to open")
   var stand = Turntable {}, twirler = dress(outfit.sewn_for(standard_size), stand)
-  twirler.run(edit stand, :motor(10.0), 900)
-  twirler.run(edit stand, :brake, 600)
+  twirler.follow(drive_for(edit stand, :motor(10.0), 900))
+  twirler.follow(drive_for(edit stand, :brake, 600))
   best = twirler.report().best else panic("it has been spun")
   expect twirler.report().width.is_near(width, 1e-8) and best.height.is_near(height, 1e-8)
   expect best.wind is some(wound) and wound.is_near(wind, 1e-8)
@@ -103,7 +92,7 @@ test "at any extreme of size, no hip or leg shows through a hanging skirt, from 
   skirt = Skirt { fitted, coloring: Coloring { dye: :jade, print: :solid } }
   for angle in [0.0, 1.5] {
     var stand = Turntable { angle }, twirler = dress(skirt, stand)
-    twirler.run(edit stand, :brake, 900)
+    twirler.follow(drive_for(edit stand, :brake, 900))
     expect twirler.showing_through() == 0
   }
 }

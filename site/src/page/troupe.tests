@@ -1,15 +1,7 @@
-import ../physics/turntable { Drive }
+import ../physics/rig { drive_for }
 import ../rules/measurements { Measurements, standard_size }
 import ../rules/outfit { Coloring, Outfit }
 import ../rules/presets { Preset }
-
-fn run(edit stand: Turntable, drive: Drive, ticks: Size) -> List<Turntable> {
-  stand.drive = drive
-  List.filled_by(ticks, _ => {
-    stand.advance()
-    copy stand
-  })
-}
 
 type Step =
   | spin(i8)
@@ -31,8 +23,8 @@ test "whatever each form wore before, the same cut on both gives the same figure
   _ = troupe.update(outfits.map(outfit => outfit.sewn_for(size)), clearings, stand)
   for step in before {
     match step {
-      :spin(speed) => troupe.follow(run(edit stand, :flick(F64(speed)), 100))
-      :stop => troupe.follow(run(edit stand, :brake, 100))
+      :spin(speed) => troupe.follow(drive_for(edit stand, :flick(F64(speed)), 100))
+      :stop => troupe.follow(drive_for(edit stand, :brake, 100))
       :wear(is_left, preset) => outfits[if is_left { 0 } else { 1 }] = preset.outfit()
       :resize(new_size) => size = new_size
       :recolor(coloring) => outfits[0].coloring = coloring
@@ -44,7 +36,7 @@ test "whatever each form wore before, the same cut on both gives the same figure
 
   outfits[1].cut = outfits[0].cut
   _ = troupe.update(outfits.map(outfit => outfit.sewn_for(size)), clearings, stand)
-  troupe.follow(run(edit stand, :flick(F64(after)), 100))
+  troupe.follow(drive_for(edit stand, :flick(F64(after)), 100))
   expect troupe.twirlers[0].report() == troupe.twirlers[1].report()
   expect troupe.twirlers[0].outline() == troupe.twirlers[1].outline()
 }

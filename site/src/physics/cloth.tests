@@ -1,36 +1,14 @@
 import math
-import random
-import ../rules/cut { Fabric, Trim, panel_counts }
+import ../rules/cut { Fabric, Trim }
 import ../rules/measurements { Measurements, standard_size }
-import ../rules/tiers { Shape }
 import ../rules/pattern { draft }
 import ../rules/presets { Preset }
 import ../rules/reach { widest_mm }
-import ../rules/samples { AnyCut, costume, cut_of, extreme_sizes, size_of, tier }
+import ../rules/samples { costume, cut_of, extreme_sizes, random_cut, size_of, tier }
 import ../rules/seams { seams_of }
-import ./measure
+import ./rig { Rig, rig_for, spinning }
 import ./turntable { Drive, Turntable }
 import ./weave { Thread }
-
-pub data Rig { cloth: Cloth, stand: Turntable = Turntable {} }
-
-pub fn rig_for(cut: Fitted) -> Rig { Rig { cloth: Cloth(cut) } }
-
-pub fn Rig.run(edit self, drive: Drive, seconds: F64) {
-  @stand.drive = drive
-  for _ in 0..(seconds / tick).round().to_int_clamped() {
-    @stand.advance()
-    @cloth.advance(@stand)
-  }
-}
-
-pub fn Rig.reading(self) -> measure.Reading { measure.read(@cloth) }
-
-pub fn spinning(cut: Fitted, speed: F64 = 8.0) -> Rig {
-  var rig = rig_for(cut)
-  rig.run(:motor(speed), 5.0)
-  rig
-}
 
 test "on a still stand, a skirt hangs straight and comes to rest" {
   var rig = rig_for(cut_of([tier(:circle, 60)]))
@@ -258,33 +236,6 @@ test "a gathered seam that's spun open is as long as its shorter edge, in even s
     expect (cloth.pose.at(row, column + 1) - cloth.pose.at(row, column)).length()
       .is_near(0.014, 0.0007)
   }
-}
-
-// With a `least_fullness` of 100, no tier is a band that holds in the one above.
-pub fn random_cut(
-  seed: Int,
-  least_fullness: Int = 40,
-  size: Measurements = standard_size,
-) -> Fitted {
-  var dice = random.new(seed)
-  tiers = List.filled_by(
-    1 + dice.below(4),
-    _ => tier(
-      Shape.all[dice.below(6)],
-      8 + dice.below(45),
-      least_fullness + dice.below(251 - least_fullness),
-    ),
-  )
-  sample = AnyCut {
-    first: tiers[0],
-    more: tiers[1..],
-    panels: panel_counts[dice.below(5)],
-    fabric: Fabric.all[dice.below(6)],
-    trim: Trim.all[dice.below(5)],
-    size,
-  }
-
-  sample.cut(longest_cm: size.longest_skirt_cm()).fitted_to(size)
 }
 
 test "cuts that are chosen at random survive it too" {

@@ -1,7 +1,7 @@
 import ../rules/presets { Preset }
-import ../rules/samples { costume, cut_of, size_of, tier }
+import ../rules/samples { costume, cut_of, random_cut, size_of, tier }
 import ../rules/tiers { Shape }
-import ./cloth { Rig, random_cut, rig_for }
+import ./rig { Rig, rig_for }
 import ./turntable { Drive }
 
 // Returns every width that it saw.

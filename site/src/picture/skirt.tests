@@ -1,4 +1,4 @@
-import ../physics/cloth { spinning }
+import ../physics/rig { spinning }
 import ../physics/turntable { Turntable }
 import ../rules/samples { AnyCut, cut_of, tier }
 

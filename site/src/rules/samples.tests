@@ -1,4 +1,6 @@
-import ./cut { Cut, Fabric, Fitted, PanelCount, Trim }
+// The sizes and skirts that tests share.
+import random
+import ./cut { Cut, Fabric, Fitted, PanelCount, Trim, panel_counts }
 import ./measurements { Longest, Measurements, max_length_cm, standard_size }
 import ./presets { Preset }
 import ./tiers { Depth, Fullness, Shape, Tier, Tiers }
@@ -56,4 +58,31 @@ pub fn AnyCut.fitted(self) -> Fitted { @cut().fitted_to(@size) }
 
 pub fn costume(preset: Preset, size: Measurements = standard_size) -> Fitted {
   preset.outfit().cut.fitted_to(size)
+}
+
+// With a `least_fullness` of 100, no tier is a band that holds in the one above.
+pub fn random_cut(
+  seed: Int,
+  least_fullness: Int = 40,
+  size: Measurements = standard_size,
+) -> Fitted {
+  var dice = random.new(seed)
+  tiers = List.filled_by(
+    1 + dice.below(4),
+    _ => tier(
+      Shape.all[dice.below(6)],
+      8 + dice.below(45),
+      least_fullness + dice.below(251 - least_fullness),
+    ),
+  )
+  sample = AnyCut {
+    first: tiers[0],
+    more: tiers[1..],
+    panels: panel_counts[dice.below(5)],
+    fabric: Fabric.all[dice.below(6)],
+    trim: Trim.all[dice.below(5)],
+    size,
+  }
+
+  sample.cut(longest_cm: size.longest_skirt_cm()).fitted_to(size)
 }
