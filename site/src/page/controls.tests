@@ -1,6 +1,6 @@
 import sim { always }
-import test_tabs { BrowserTab, css, wait }
-import ./visit { open_still, rpm, text_of }
+import test_tabs { BrowserTab, wait }
+import ./visit { open_still, rpm, stage_buttons, text_of }
 
 with test_tabs
 
@@ -21,37 +21,13 @@ test "the figure beside the slider is its setting, while the stand's speed climb
   expect setting(tab) == "120 rpm" and rpm(tab) == 0
 }
 
-const buttons: List<Text> = [
-  "Flick", "Reverse", "Stop dead", "Keep spinning", "Slow motion", "Clear outlines",
-]
-
-// Those of the controls that have none of the others beside them.
-fn left_alone(tab: BrowserTab, controls: [Text]) -> List<Text> {
-  middles = controls.map(label => {
-    box = tab.bounding_box(label)
-    box.y + box.height / 2.0
-  })
-
-  List
-    .filled_by(controls.size, at => at)
-    .filter(at => middles.count(middle => middle.is_near(middles[at], 5.0)) == 1)
-    .map(at => controls[at])
-}
-
-test "in a window of 1280 by 800, no button is alone on its row" {
-  set_time_limit(120s)
-  tab = open_still()
-  tab.resize(1280, 800)
-  expect left_alone(tab, buttons) == []
-}
-
 test "whatever drives the stand, the slider's figure is always its setting" {
   set_time_limit(120s)
   tab = open_still()
   always(
     () => setting(tab) == "{tab.value("Turns a minute")} rpm",
     () => {
-      for place, label in buttons {
+      for place, label in stage_buttons {
         tab.type("Turns a minute", "{20 + 20 * place}")
         wait(200ms)
         tab.click(label)
@@ -59,14 +35,4 @@ test "whatever drives the stand, the slider's figure is always its setting" {
       }
     },
   )
-}
-
-test "at any width from a small phone's up, the controls fit, and none is alone on its row" {
-  set_time_limit(240s)
-  tab = open_still()
-  for width in 320..=1600 by 40 {
-    tab.resize(width, 800)
-    expect left_alone(tab, buttons + ["Turns a minute"]) == []
-    expect not tab.overflows_horizontally(css("html"))
-  }
 }

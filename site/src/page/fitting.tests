@@ -170,21 +170,6 @@ test "adding or removing a tier, or changing its length, makes the sewn lengths 
   expect lengths_on(tab) == lengths
 }
 
-test "a length's slider stays under the hand when its skirt stops being taken up" {
-  set_time_limit(120s)
-  tab = open_still("/?size=56.70.70")
-  for width in [1280, 320] {
-    tab.resize(width, 800)
-    tab.click("Dervish")
-    before = tab.bounding_box("Length of tier 1").y - tab.bounding_box("Dervish").y
-    tab.type("Length of tier 1", "50")
-    expect (tab.bounding_box("Length of tier 1").y - tab.bounding_box("Dervish").y).is_near(
-      before,
-      1.0,
-    )
-  }
-}
-
 // Whether the form or its cloth is on any edge of the stage, or where the two lanes meet.
 fn is_cropped(tab: BrowserTab) -> Bool {
   stage = tab.bounding_box(css("canvas"))

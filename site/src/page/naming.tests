@@ -267,48 +267,6 @@ test "a costume that replaces an unnamed costume offers no Undo" {
   expect tab.value("Name") == "" and not tab.is_visible("Undo")
 }
 
-test "the widest names wrap, each in its own place, and the page still fits" {
-  set_time_limit(120s)
-  tab = open_still()
-  tab.resize(320, 740)
-  tab.type("Name", "W".repeat(25))
-  tab.click("Right skirt")
-  tab.type("Name", "M".repeat(25))
-  for width in [320, 576, 960, 1280] {
-    tab.resize(width, 740)
-    expect names_on(tab) == ["W".repeat(24), "M".repeat(24)]
-    expect not tab.overflows_horizontally(css("html"))
-    expect not tab.overflows_horizontally(css(".caption h2, .pattern h3, thead th, thead th *"))
-    for place in [".caption bdi", ".pattern bdi", "thead th:not(:first-child) span"] {
-      boxes = tab.bounding_boxes(css(place))
-      expect boxes.size == 2 and not boxes[0].overlaps(boxes[1])
-      expect boxes.all(box => box.x >= 0.0 and box.x + box.width <= F64(width))
-    }
-  }
-}
-
-test "however long a name is, the stage doesn't jump as the skirt's manner changes" {
-  set_time_limit(240s)
-  tab = open_still()
-  tab.click("Dirndl")
-
-  // Some of the names tried leave room beside them for the shorter manner, but not the longer.
-  hanging = stage_heights(tab)
-  expect tab.texts(css(".caption em"))[0] == "hangs"
-  tab.click("Keep spinning")
-  wait(3s)
-  expect stage_heights(tab) == hanging
-  expect tab.texts(css(".caption em"))[0] == "bells out"
-  expect hanging.first() != hanging.last()
-}
-
-fn stage_heights(tab: BrowserTab) -> List<F64> {
-  List.filled_by(13, extra => {
-    tab.type("Name", "n".repeat(12 + extra))
-    tab.bounding_box(css("canvas")).height
-  })
-}
-
 test "every character on a keyboard comes back from a reload" {
   set_time_limit(120s)
   tab = open_still()

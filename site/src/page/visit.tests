@@ -1,6 +1,11 @@
 // What the page's tests share: ways to open the page, to use it, and to read it back.
 import test_tabs { BrowserTab, css, open_blank_tab, wait }
 
+// The buttons under the stage.
+pub const stage_buttons: List<Text> = [
+  "Flick", "Reverse", "Stop dead", "Keep spinning", "Slow motion", "Clear outlines",
+]
+
 // Opens the page with its stand still. Few frames make the tests quick, and the cloth moves the
 // same.
 pub fn open_still(address: Str = "/") -> BrowserTab {

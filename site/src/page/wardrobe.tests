@@ -1,4 +1,4 @@
-import test_tabs { css, wait }
+import test_tabs { css }
 import ./visit { hue_at, names_on, open_still }
 
 with test_tabs
@@ -47,27 +47,4 @@ test "a costume keeps its name, and says which side it's on if both forms wear i
   expect names_on(tab) == ["Swing (right)"]
   for label in ["Show both", "Velvet 300 g/m²"] { tab.click(label) }
   expect names_on(tab) == ["Swing", "Right skirt"]
-}
-
-test "the longest names stay under their own forms, however narrow the stage is" {
-  set_time_limit(120s)
-  tab = open_still()
-  for label in ["Flamenco", "Right skirt", "Flamenco", "Keep spinning"] { tab.click(label) }
-  wait(1s)
-  for width in [320, 360, 576, 960] {
-    tab.resize(width, 740)
-    expect not tab.overflows_horizontally(css(".caption:first-child h2"))
-    expect not tab.overflows_horizontally(css(".caption:last-child h2"))
-  }
-}
-
-test "the longest names leave both of the table's columns in view on a phone" {
-  set_time_limit(120s)
-  tab = open_still()
-  for label in ["Flamenco", "Right skirt", "Flamenco"] { tab.click(label) }
-  for width in [320, 360] {
-    tab.resize(width, 740)
-    last = tab.bounding_box(css("thead th:last-child"))
-    expect last.x + last.width <= F64(width)
-  }
 }

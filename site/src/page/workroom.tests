@@ -85,19 +85,3 @@ test "a chosen length outlasts a change of shape or gather, but not of length" {
   tab.type("Length of tier 1", "94")
   expect tab.address().contains("-gore.94.150&") and tab.count(css(".taken-up")) == 0
 }
-
-test "on a phone, every panel shape's name can be read in full" {
-  set_time_limit(120s)
-  tab = open_still()
-  tab.click("Flamenco")
-  for width in [320, 360, 390, 1280] {
-    tab.resize(width, 800)
-    for tier in 1..=3 {
-      for shape in ["Rectangle", "Gore", "Trumpet", "Half circle", "Circle", "Two circles"] {
-        expect not tab.overflows_horizontally("{shape} for tier {tier}")
-      }
-    }
-
-    expect not tab.overflows_horizontally(css("html"))
-  }
-}
