@@ -69,6 +69,10 @@ pub fn line(tab: BrowserTab, measure: Str) -> List<Text> {
   cells[at + 1..at + 3]
 }
 
+pub fn degrees_wound(tab: BrowserTab) -> List<Int> {
+  line(tab, "Wound on after a stop").map(text => number_in(text.replace("°", "")))
+}
+
 // The names under the forms, which have to be those over the pieces and the table's columns too.
 pub fn names_on(tab: BrowserTab) -> List<Text> {
   manners = tab.texts(css(".caption em"))
