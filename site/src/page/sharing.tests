@@ -36,7 +36,7 @@ test "a damaged link says so, and keeps the skirt that can be read" {
   expect tab.is_visible("The link’s right skirt couldn’t be read, so here is Ballroom.")
 }
 
-test "a reload straight after a change keeps it" {
+test "a reload straight after a change keeps that change" {
   set_time_limit(120s)
   tab = open_still()
   tab.click("Kathak")

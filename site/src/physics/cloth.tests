@@ -153,7 +153,7 @@ test "the most extreme cuts survive rough handling, from the smallest size to th
   )
 }
 
-test "so does every costume" {
+test "every costume survives rough handling, from the smallest size to the largest" {
   set_time_limit(120s)
   expect_to_survive(costume(Preset.all[each(0..Preset.all.size)], size: three_sizes()[each(0..3)]))
 }
@@ -178,7 +178,7 @@ fn hardest_on_seams() -> List<Fitted> {
   ]
 }
 
-test "so do the cuts that strain a seam hardest" {
+test "the cuts that strain a seam hardest survive rough handling" {
   set_time_limit(120s)
   expect_to_survive(hardest_on_seams()[each(0..5)].cut.fitted_to(three_sizes()[each(0..3)]))
 }
@@ -215,7 +215,7 @@ test "a seam holds when a hand wrenches a hem of coins to and fro" {
   expect_to_survive_wrenching(cut, ticks)
 }
 
-test "so does every seam of the hardest cuts and of random ones, each at its own rhythm" {
+test "every seam holds when a hand wrenches the hardest cuts and random ones, each at its own rhythm" {
   set_time_limit(120s)
   var cuts = hardest_on_seams() + List.filled_by(5, seed => random_cut(seed))
   for edit chosen in cuts[5..] { chosen.cut.trim = :coins }
@@ -238,12 +238,12 @@ test "a gathered seam that's spun open is as long as its shorter edge, in even s
   }
 }
 
-test "cuts that are chosen at random survive it too" {
+test "random cuts survive rough handling at the standard size" {
   set_time_limit(120s)
   expect_to_survive(random_cut(each(0..24)))
 }
 
-test "and they do at every extreme of size" {
+test "random cuts survive rough handling at every extreme of size" {
   set_time_limit(120s)
   index = each(0..10)
   expect_to_survive(random_cut(100 + index, size: extreme_sizes()[index]))

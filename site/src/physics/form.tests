@@ -13,12 +13,15 @@ fn expect_to_be_cleared(size: Measurements, count: PanelCount) {
   }
 }
 
-test "the tightest pattern that's drafted goes round the form at every height" {
+test "at the standard size and the extremes, the tightest pattern goes round the form at every height" {
   sizes = extreme_sizes() + [standard_size]
   expect_to_be_cleared(sizes[each(0..sizes.size)], each(4, 6, 8, 12, 16))
 }
 
-test "it does at any size" (size: Measurements, count: PanelCount) {
+test "at any size, the tightest pattern goes round the form at every height" (
+  size: Measurements,
+  count: PanelCount,
+) {
   expect_to_be_cleared(size, count)
 }
 

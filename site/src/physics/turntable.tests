@@ -16,7 +16,7 @@ test "the motor holds its speed, and the brake stops it within a fifth of a seco
   expect stand.speed == 0.0
 }
 
-test "it comes to rest where a hand holds it" {
+test "the stand comes to rest where a hand holds it" {
   var stand = Turntable { speed: 12.0 }
   drive_for(edit stand, :hand(-1.0), ticks_in(1.5))
   expect stand.is_still() and stand.angle.is_near(-1.0, 0.001)

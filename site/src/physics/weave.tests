@@ -26,7 +26,7 @@ test "each knot has just one thread to each of its neighbors, across the seams t
   weave.expect_one_thread_to_each_neighbor()
 }
 
-test "any cut has just those threads" (sample: AnyCut) {
+test "in any cut, each knot has just one thread to each of its neighbors" (sample: AnyCut) {
   set_time_limit(120s)
   sew(sample.fitted()).expect_one_thread_to_each_neighbor()
 }

@@ -23,7 +23,7 @@ test "the form and the widest skirt fit their lane, on any screen and from any s
   }
 }
 
-test "so does every size of form, with its shortest skirt and its longest, at any flare" {
+test "every size of form fits its lane, with its shortest skirt and its longest, at any flare" {
   (width, height) = each((1000.0, 500.0), (360.0, 245.0), (600.0, 900.0))
   tilt = each(0.26, 0.7, 1.0, 1.5)
   for size in extreme_sizes() {
