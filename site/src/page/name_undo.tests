@@ -126,6 +126,23 @@ test "a run of typing is undone at once, with the caret put back, and a refused 
   expect_left_name(tab, "A night waltz in")
 }
 
+test "Ctrl+Z starts afresh after a change to the other skirt and back" {
+  set_time_limit(120s)
+  tab = open_still()
+  tab.focus("Name")
+  type_keys(tab, "Gala")
+  for label in ["Right skirt", "Left skirt"] { tab.click(label) }
+  tab.press_in("Name", "ctrl+z")
+  expect_left_name(tab, "Gala")
+  tab.press("end")
+  type_keys(tab, " night")
+  expect_left_name(tab, "Gala night")
+  for _ in 0..2 {
+    tab.press("ctrl+z")
+    expect_left_name(tab, "Gala")
+  }
+}
+
 test "however a name was edited, the keys give its skirt only a name that it has had" {
   set_time_limit(240s)
   var rng = random.new(each(1, 2, 3, 4)), lane = 0

@@ -1,6 +1,6 @@
 import sim { always }
 import test_tabs { BrowserTab, css, wait }
-import ./visit { line, number_in, open_still, text_of }
+import ./visit { degrees_wound, line, names_on, number_in, open_still, text_of }
 
 with test_tabs
 
@@ -112,8 +112,7 @@ test "a skirt that's chosen in mid-spin is measured over the same spin as its ri
 
 fn are_widths_allowed(tab: BrowserTab) -> Bool {
   limits = figures(tab, ".limit")
-  var in_table = line(tab, "Widest flare")
-  in_table.truncate(limits.size)
+  in_table = line(tab, "Widest flare")
   [tab.texts(css(".now")), tab.texts(css(".widest")), in_table].all(texts => {
     widths = texts.map(text => if text == "–" { 0 } else { number_in(text) })
     widths.size == limits.size
@@ -160,4 +159,37 @@ test "a narrow skirt is ringed by its wider rival's outline, in the rival's colo
   }
 
   expect greens > 0
+}
+
+test "the stage explains the dashes only while both skirts are shown" {
+  set_time_limit(120s)
+  tab = open_still()
+  tab.click("Flick")
+  wait(1s)
+  expect text_of(tab, ".legend")
+    == "The outline is a skirt’s widest flare. Dashes show the other’s."
+  tab.click("Show both")
+  wait(1500ms)
+  expect text_of(tab, ".legend") == "The outline is a skirt’s widest flare."
+}
+
+test "a skirt that's shown alone hands its figures on to the same cut, until both are shown" {
+  set_time_limit(120s)
+  tab = open_still("/?right=4-cotton-ribbon-jade-solid-circle.62.100")
+  for label in ["Show both", "Flick"] { tab.click(label) }
+  wait(2s)
+  tab.click("Stop dead")
+  wait(2s)
+  wound = degrees_wound(tab)
+  expect names_on(tab) == ["Swing (left)"] and text_of(tab, ".widest") == "143 cm"
+  expect (wound[0] - 210).abs() <= 5
+
+  tab.click("Right skirt")
+  wait(500ms)
+  expect names_on(tab) == ["Swing (right)"] and text_of(tab, ".widest") == "143 cm"
+  expect degrees_wound(tab) == wound
+
+  tab.click("Show both")
+  wait(500ms)
+  expect text_of(tab, ".widest") == "– | –" and line(tab, "Wound on after a stop") == ["–", "–"]
 }

@@ -1,7 +1,7 @@
 import test_tabs { BrowserTab, css, wait }
 import ../rules/outfit { Dye }
 import ../rules/presets { Preset }
-import ./visit { copied_link, hue_at, open_still, text_of }
+import ./visit { copied_link, hue_at, names_on, open_still, text_of }
 
 with test_tabs
 
@@ -108,4 +108,15 @@ fn design_in(tab: BrowserTab) -> List<Text> {
   chosen = tab.texts(css(".workroom [aria-pressed=true], .slider span"))
   dyes = Dye.all.filter(dye => tab.attribute(dye.label, "aria-pressed") == "true")
   chosen + dyes.map(dye => "{dye.name}")
+}
+
+test "a link that's damaged throughout gives a message for each part, and stays in the address" {
+  set_time_limit(120s)
+  damaged = "/?left=junk&right=junk&size=junk&left_name=Gala"
+  tab = open_still(damaged)
+  expect tab.is_visible("The link’s left skirt couldn’t be read, so here is Swing.")
+  expect tab.is_visible("The link’s right skirt couldn’t be read, so here is Ballroom.")
+  expect tab.is_visible("The link’s size couldn’t be read, so here is the standard size.")
+  expect names_on(tab) == ["Swing", "Ballroom"] and text_of(tab, ".limit") == "145 cm | 165 cm"
+  expect tab.address() == damaged
 }

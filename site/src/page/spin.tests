@@ -12,6 +12,14 @@ fn swipe(tab: BrowserTab, pixels_per_step: F64) {
   }
 }
 
+// The stand's speed after each of the next few tenths of a second.
+fn next_speeds(tab: BrowserTab, tenths: Size) -> List<Int> {
+  List.filled_by(tenths, _ => {
+    wait(100ms)
+    visit.rpm(tab)
+  })
+}
+
 test "a swipe either way spins the stand as fast as the hand was going" {
   set_time_limit(120s)
   tab = open_still()
@@ -107,11 +115,7 @@ test "Reverse turns back any spin, and leaves a motor running at its speed" {
   wait(500ms)
   for _ in 0..2 {
     tab.press_in("Reverse", "enter")
-    speeds = List.filled_by(11, _ => {
-      wait(100ms)
-      visit.rpm(tab)
-    })
-
+    speeds = next_speeds(tab, 11)
     expect speeds.any(speed => speed < 20)
     expect if is_motor { speeds[10] == 70 } else { 80 < speeds[10] < 96 }
   }
@@ -119,11 +123,7 @@ test "Reverse turns back any spin, and leaves a motor running at its speed" {
 
 // The stand's speed is shown without a sign, so a turn back is a fall to nearly nothing.
 fn turns_back_to(tab: BrowserTab, chosen: Int, is_slowed: Bool) -> Bool {
-  speeds = List.filled_by(if is_slowed { 50 } else { 15 }, _ => {
-    wait(100ms)
-    visit.rpm(tab)
-  })
-
+  speeds = next_speeds(tab, if is_slowed { 50 } else { 15 })
   speeds.any(speed => speed < 10) and speeds.last() == chosen
 }
 
@@ -151,4 +151,31 @@ test "Keep spinning carries on turning back a flick that has just been reversed"
   expect visit.rpm(tab) > 15
   tab.click("Keep spinning")
   expect turns_back_to(tab, 70, true)
+}
+
+test "a flick just after Reverse carries on turning the stand back, and then lets it run down" {
+  set_time_limit(120s)
+  tab = open_still()
+  tab.click("Keep spinning")
+  wait(2s)
+  tab.click("Reverse")
+  wait(100ms)
+  tab.click("Flick")
+  speeds = next_speeds(tab, 15)
+  slowest = speeds.find_min_by(speed => speed) else panic("there are speeds")
+  fastest = speeds.find_max_by(speed => speed) else panic("there are speeds")
+  expect speeds[slowest] < 10 and slowest < fastest and 93 <= speeds[fastest] <= 96
+  expect speeds[14] < speeds[fastest] - 10
+}
+
+test "a second Reverse straight after the first keeps the stand going the way that it was" {
+  set_time_limit(120s)
+  tab = open_still()
+  tab.click("Flick")
+  wait(1s)
+  tab.click("Reverse")
+  wait(100ms)
+  tab.click("Reverse")
+  speeds = next_speeds(tab, 3)
+  expect speeds.all(speed => speed > 50) and speeds.any(speed => speed > 90)
 }

@@ -2,7 +2,7 @@
 // then gives for "Wound on after a stop".
 import math { tau }
 import test_tabs { BrowserTab, css, wait }
-import ./visit { degrees_wound, line, open_still, press_on_stage }
+import ./visit { degrees_wound, line, open_still, press_on_stage, rpm }
 
 with test_tabs
 
@@ -117,4 +117,14 @@ test "swinging the stand to and fro is no stop, until the hand holds still" {
 
   wait(1s)
   expect degrees_wound(tab).size == 2
+}
+
+test "a right-click on the stage doesn't stop the stand" {
+  set_time_limit(120s)
+  tab = open_still()
+  tab.click("Keep spinning")
+  wait(2s)
+  tab.right_click(css("canvas"))
+  wait(1s)
+  expect rpm(tab) == 70 and line(tab, "Wound on after a stop") == ["–", "–"]
 }

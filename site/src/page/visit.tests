@@ -62,11 +62,11 @@ pub fn copied_link(tab: BrowserTab) -> Text {
   "/?{query}"
 }
 
-// The two skirts' figures on one line of the table.
+// The figures on one line of the table, for each skirt that's shown.
 pub fn line(tab: BrowserTab, measure: Str) -> List<Text> {
   cells = tab.texts(css("tbody :is(th, td)"))
   at = cells.find(measure) else panic("the table has no such line")
-  cells[at + 1..at + 3]
+  cells[at + 1..at + tab.count(css("thead th"))]
 }
 
 pub fn degrees_wound(tab: BrowserTab) -> List<Int> {

@@ -1,5 +1,5 @@
 import test_tabs { css }
-import ./visit { hue_at, open_still, text_of }
+import ./visit { hue_at, line, open_still, text_of }
 
 with test_tabs
 
@@ -84,4 +84,32 @@ test "a chosen length outlasts a change of shape or gather, but not of length" {
   expect tab.address().contains("-gore.112.150&")
   tab.type("Length of tier 1", "94")
   expect tab.address().contains("-gore.94.150&") and tab.count(css(".taken-up")) == 0
+}
+
+test "a gather between two steps of the slider is shown as it is, and outlasts a change of shape" {
+  set_time_limit(120s)
+  tab = open_still("/?left=4-cotton-plain-jade-solid-circle.60.103")
+  expect text_of(tab, ".slider span") == "60 cm | × 1.03"
+  expect text_of(tab, ".pattern:first-child p")
+    == "Cut 4: 60 cm long, 17.3 cm along the top, 111.6 cm along the bottom"
+  tab.click("Half circle for tier 1")
+  expect text_of(tab, ".slider span") == "60 cm | × 1.03"
+  expect text_of(tab, ".pattern:first-child p")
+    == "Cut 4: 60 cm long, 17.3 cm along the top, 64.5 cm along the bottom"
+  expect tab.address().contains("half_circle.60.103")
+}
+
+test "each trim adds its own weight to one skirt, and has its own note" {
+  set_time_limit(120s)
+  tab = open_still()
+  for (trim, weight, note) in [
+    ("Plain", "228 g", "A narrow rolled hem leaves the fabric to itself."),
+    ("Ribbon", "255 g", "Ribbon rounds the folds a little."),
+    ("Lace", "283 g", "Lace adds a little weight, and stays soft."),
+    ("Horsehair", "296 g", "Stiff horsehair braid holds the hem in a few broad waves."),
+    ("Coins", "639 g", "Coins throw the hem outward, and carry it on after a stop."),
+  ] {
+    tab.click(trim)
+    expect line(tab, "Weight, with its trim") == [weight, "483 g"] and tab.is_visible(note)
+  }
 }
