@@ -52,6 +52,19 @@ test "a press on the stage stops the stand dead, as the button does, and turns t
   expect visit.rpm(tab) == 0 and tab.attribute("Keep spinning", "aria-pressed") == "false"
 }
 
+test "a flick from the keyboard takes the hand off the stand, so its moves then do nothing" {
+  set_time_limit(120s)
+  tab = open_still()
+  swipe(tab, 20.0)
+  expect tab.count(css("canvas.held")) == 1
+  tab.press_in("Flick", "enter")
+  tab.point_at(css("canvas"), 100.0, 200.0)
+  wait(500ms)
+  tab.pointer_up()
+  wait(300ms)
+  expect tab.count(css("canvas.held")) == 0 and visit.rpm(tab) > 80
+}
+
 test "the slider starts the motor, and without the motor the stand runs down" {
   set_time_limit(120s)
   tab = open_still()

@@ -6,7 +6,7 @@ import ../rules/presets { Preset }
 import ../rules/reach { widest_mm }
 import ../rules/samples { costume, cut_of, extreme_sizes, random_cut, size_of, tier }
 import ../rules/seams { seams_of }
-import ./rig { Rig, rig_for, spinning }
+import ./rig { Rig, rig_for, spinning, steady_hand }
 import ./turntable { Drive, Turntable }
 import ./weave { Thread }
 
@@ -189,7 +189,7 @@ fn expect_to_survive_wrenching(cut: Fitted, ticks_each_way: Size) {
   seams = stitches_of(cut)
   for way in [1.0, -1.0, 1.0, -1.0, 1.0, -1.0] {
     for _ in 0..ticks_each_way {
-      rig.run(:hand(rig.stand.angle + 9.0 * way), tick)
+      rig.run(steady_hand(rig.stand.angle + 9.0 * way), tick)
       for seam in seams { rig.cloth.expect_to_hold(seam) }
     }
   }

@@ -1,7 +1,7 @@
 import ../rules/presets { Preset }
 import ../rules/samples { costume, cut_of, random_cut, size_of, tier }
 import ../rules/tiers { Shape }
-import ./rig { Rig, rig_for }
+import ./rig { Rig, rig_for, steady_hand }
 import ./turntable { Drive }
 
 // Returns every width that it saw.
@@ -119,8 +119,8 @@ test "a last twitch backward, by the hand or by Reverse, doesn't hide how far th
   var rig = rig_for(costume(Preset.swing)), record = Record()
   record.watch(edit rig, :motor(8.0), 20)
   if each(true, false) {
-    record.watch(edit rig, :press, 1)
-    record.watch(edit rig, :hand(rig.stand.angle - 0.014), 20)
+    record.watch(edit rig, steady_hand(none), 1)
+    record.watch(edit rig, steady_hand(rig.stand.angle - 0.014), 20)
   } else {
     record.watch(edit rig, :flick(-10.0), 3)
     expect rig.stand.speed < 0.0
@@ -176,6 +176,7 @@ test "however the stand is driven, winding is reported just when a measured spin
 
     for _ in 0..=2 * Int(ticks) {
       stand.advance()
+      stand.hold_for(1)
       held_ticks = held_ticks.map(count => count + 1)
       record.observe(cloth, stand)
       has_spun = has_spun or not stand.is_still()
@@ -191,7 +192,7 @@ test "however the stand is driven, winding is reported just when a measured spin
 // In slow motion there are only a few ticks between looks, so several fall in the standstill.
 test "turning the stand back neither gives a figure for winding nor changes the last stop's" {
   set_time_limit(120s)
-  back: Drive = each(Drive.motor(-8.0), Drive.flick(-10.0), Drive.hand(-100.0))
+  back: Drive = each(Drive.motor(-8.0), Drive.flick(-10.0), steady_hand(-100.0))
   var rig = rig_for(costume(Preset.swing)), record = Record()
   if each(false, true) {
     record.watch(edit rig, :motor(0.5), 2)

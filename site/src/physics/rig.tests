@@ -2,7 +2,7 @@
 import ../rules/cut { Fitted }
 import ./cloth { Cloth }
 import ./measure { Reading }
-import ./turntable { Drive, Turntable, tick }
+import ./turntable { Drive, Hand, Turntable, tick }
 
 pub fn ticks_in(seconds: F64) -> Size { (seconds / tick).round().to_int_clamped() }
 
@@ -11,8 +11,14 @@ pub fn drive_for(edit stand: Turntable, drive: Drive, ticks: Size) -> ignorable 
   stand.drive = drive
   List.filled_by(ticks, _ => {
     stand.advance()
+    stand.hold_for(1)
     copy stand
   })
+}
+
+// A hand that has been still for too long to be only lingering.
+pub fn steady_hand(aim: F64?) -> Drive {
+  :held(Hand { aim, still_ticks: ticks_in(1.0), interrupted: :coast })
 }
 
 pub data Rig { cloth: Cloth, stand: Turntable = Turntable {} }

@@ -1,4 +1,4 @@
-import ./rig { drive_for, ticks_in }
+import ./rig { drive_for, steady_hand, ticks_in }
 
 test "a flick gets up to speed, and then runs down by itself" {
   var stand = Turntable {}
@@ -18,7 +18,7 @@ test "the motor holds its speed, and the brake stops it within a fifth of a seco
 
 test "the stand comes to rest where a hand holds it" {
   var stand = Turntable { speed: 12.0 }
-  drive_for(edit stand, :hand(-1.0), ticks_in(1.5))
+  drive_for(edit stand, steady_hand(-1.0), ticks_in(1.5))
   expect stand.is_still() and stand.angle.is_near(-1.0, 0.001)
 }
 
@@ -44,14 +44,17 @@ test "of the controls, only Reverse changes which way the stand is to turn, and 
   var stand = Turntable {}
   for (step, ticks) in steps {
     before = way_in_the_end(stand)
-    stand.drive = match step {
-      :choose_speed(extra) => stand.motor_at(2.0 + F64(extra) / 25.0)
-      :flick => stand.flicked()
-      :reverse => stand.reversed()
-      :scroll_past => stand.resumed()
-      :swipe(speed) => :flick(F64(speed) / 9.0)
-      :motor_off => :coast
-      :stop_dead => :brake
+    match step {
+      :choose_speed(extra) => stand.run_motor(2.0 + F64(extra) / 25.0)
+      :flick => stand.flick()
+      :reverse => stand.turn_back()
+      :scroll_past => {
+        stand.grab()
+        stand.cancel_grab()
+      }
+      :swipe(speed) => stand.let_go(F64(speed) / 9.0)
+      :motor_off => stand.coast()
+      :stop_dead => stand.stop_dead()
     }
 
     if before != 0 and step is :choose_speed(_) | :flick | :reverse | :scroll_past {
