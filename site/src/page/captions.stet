@@ -1,5 +1,6 @@
 // The words and figures under each form.
-import ../physics/record { Manner, Report }
+import ../physics/manner { Manner }
+import ../physics/record { Report }
 import ../rules/pattern { draft }
 import ../rules/reach { widest_mm }
 import ./results
