@@ -12,7 +12,7 @@ import ./picture/surface { raster_for }
 import ./picture/textile { finish_of, texture_of }
 import ./picture/texture { Texture }
 import ./rules/cut { Fitted }
-import ./rules/outfit { Skirt }
+import ./rules/outfit { Coloring, Skirt }
 
 const ticks_per_look = 10
 
@@ -43,20 +43,24 @@ export fn dress(skirt: Skirt, stand: Turntable) -> Twirler {
   }
 }
 
-// A change of color alone leaves the cloth moving as it was.
+// The skirt is put on afresh, with nothing measured, even if it's the one that's being worn.
 export fn Twirler.change_into(edit self, skirt: Skirt, stand: Turntable) {
   claim @skirt == skirt
 
+  (@cloth, @record) = sew_afresh(skirt.fitted, stand)
   if skirt == @skirt { return }
-  if skirt.fitted != @skirt.fitted { (@cloth, @record) = sew_afresh(skirt.fitted, stand) }
   @skirt_texture = texture_of(@cloth, skirt.fitted.cut.trim, skirt.coloring)
   @form_texture = mannequin.covering(skirt.fitted.size)
   @skirt = skirt
 }
 
-// Puts the skirt on again, as if it were new.
-export fn Twirler.start_over(edit self, stand: Turntable) {
-  (@cloth, @record) = sew_afresh(@skirt.fitted, stand)
+// The cloth goes on moving as it was.
+export fn Twirler.recolor(edit self, coloring: Coloring) {
+  claim @skirt == Skirt { ..old @skirt, coloring }
+
+  if coloring == @skirt.coloring { return }
+  @skirt_texture = texture_of(@cloth, @skirt.fitted.cut.trim, coloring)
+  @skirt.coloring = coloring
 }
 
 fn sew_afresh(fitted: Fitted, stand: Turntable) -> (Cloth, Record) {

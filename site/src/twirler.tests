@@ -1,7 +1,6 @@
 import ./physics/rig { drive_for }
 import ./rules/link
 import ./rules/measurements { Measurements, standard_size }
-import ./rules/outfit { Coloring }
 import ./rules/pattern { draft }
 import ./rules/presets { Preset }
 import ./rules/reach { widest_mm }
@@ -39,7 +38,9 @@ test "whatever is done to a skirt, its figures stay within what its pattern allo
       :clear => twirler.forget_best()
     }
 
-    twirler.change_into(outfit.sewn_for(size), stand)
+    skirt = outfit.sewn_for(size)
+    if skirt.fitted != twirler.skirt.fitted { twirler.change_into(skirt, stand) }
+    twirler.recolor(skirt.coloring)
     limit = F64(widest_mm(draft(outfit.cut.fitted_to(size)))) / 1000.0 + 1e-9
     expect twirler.report().width <= limit and (twirler.report().best?.width else 0.0) <= limit
   }

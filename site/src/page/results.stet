@@ -1,14 +1,13 @@
 // What the stage has measured, for the rest of the page to show.
 import ../physics/record { Report }
-import ../rules/cut { Fitted }
-import ../rules/outfit { Skirt }
+import ../rules/outfit { Skirt, are_sewn_alike }
 import ./wardrobe
 
 // Reports come a little after a change, so they can be read only for the cuts that they're about.
-pub type Measured { cuts: List<Fitted> = [], reports: List<Report> = [] }
+pub type Measured { skirts: List<Skirt> = [], reports: List<Report> = [] }
 
 pub fn Measured.reports_on(self, skirts: [Skirt]) -> List<Report> {
-  if skirts.map(skirt => skirt.fitted) == @cuts { @reports } else { [] }
+  if are_sewn_alike(skirts, @skirts) { @reports } else { [] }
 }
 
 pub var latest = Measured {}
@@ -22,7 +21,7 @@ pub var clearings = 0
 pub live has_outlines = @reports.any(report => report.best is not none)
 
 pub fn publish(skirts: [Skirt], take fresh: List<Report>) {
-  @latest = Measured { cuts: skirts.map(skirt => skirt.fitted), reports: fresh }
+  @latest = Measured { skirts, reports: fresh }
 }
 
 pub fn clear() { @clearings += 1 }

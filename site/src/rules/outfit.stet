@@ -33,6 +33,11 @@ pub fn Outfit.sewn_for(self, size: Measurements) -> Skirt {
   Skirt { fitted: @cut.fitted_to(size), coloring: @coloring }
 }
 
+// Whether two rows of skirts differ at most in their colors, so that they move alike.
+pub fn are_sewn_alike(skirts: [Skirt], others: [Skirt]) -> Bool {
+  skirts.map(skirt => skirt.fitted) == others.map(skirt => skirt.fitted)
+}
+
 pub proof fn naming_leaves_the_skirt_alone(outfit: Outfit, name: GivenName, size: Measurements) {
   claim Outfit { ..outfit, name }.sewn_for(size) == outfit.sewn_for(size)
 }
