@@ -4,7 +4,7 @@ import ./rules/measurements { Measurements, standard_size }
 import ./rules/pattern { draft }
 import ./rules/presets { Preset }
 import ./rules/reach { widest_mm }
-import ./rules/samples { AnyCut, cut_of, extreme_sizes, tier }
+import ./rules/samples { AnyCut, extreme_sizes, fitted_of, tier }
 
 // In slow motion on a fast screen, a frame can come before the next tick does.
 test "a narrower cut doesn't show the last one's width, even before it has moved" {
@@ -89,7 +89,7 @@ fn Twirler.showing_through(self) -> Int {
 test "at any extreme of size, no hip or leg shows through a hanging skirt, from the front or the side" {
   set_time_limit(120s)
   size = extreme_sizes()[each(0..10)]
-  fitted = cut_of([each(tier(:circle, 60), tier(:rectangle, 112, 40))], panels: 12, size: size)
+  fitted = fitted_of([each(tier(:circle, 60), tier(:rectangle, 112, 40))], panels: 12, size: size)
   skirt = Skirt { fitted, coloring: Coloring { dye: :jade, print: :solid } }
   for angle in [0.0, 1.5] {
     var stand = Turntable { angle }, twirler = dress(skirt, stand)

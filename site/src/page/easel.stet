@@ -29,28 +29,28 @@ pub fn Easel.paint(self, framing: Framing, troupe: Troupe, angle: F64, sharpness
   @wipe(framing)
   camera = framing.camera()
   floor = floor_height(framing.size)
-  ghosts = List.filled_by(troupe.twirlers.size, lane => ghost_of(troupe, lane))
-  for lane, twirler in troupe.twirlers {
-    (x, y) = framing.origin(lane)
+  ghosts = List.filled_by(troupe.twirlers.size, place => ghost_of(troupe, place))
+  for place, twirler in troupe.twirlers {
+    (x, y) = framing.origin(place)
     @pen.save()
     @pen.translate(x, y)
     scenery.draw_spotlight(@pen, camera, floor)
     scenery.draw_turntable(@pen, camera, floor, angle)
     scenery.draw_shadow(@pen, camera, floor, twirler.hem())
-    for owner, ghost in ghosts { ghost.draw(@pen, camera, :far, is_rival: owner != lane) }
+    for owner, ghost in ghosts { ghost.draw(@pen, camera, :far, is_rival: owner != place) }
     @stamp(twirler.picture(Camera { ..camera, scale: sharpness * camera.scale }), sharpness)
-    for owner, ghost in ghosts { ghost.draw(@pen, camera, :near, is_rival: owner != lane) }
+    for owner, ghost in ghosts { ghost.draw(@pen, camera, :near, is_rival: owner != place) }
     @pen.restore()
   }
 }
 
 // An outline is faint while its skirt still fills it, and brightens as the skirt falls away.
-fn ghost_of(troupe: Troupe, lane: Size) -> Ghost {
-  report = troupe.twirlers[lane].report()
+fn ghost_of(troupe: Troupe, place: Size) -> Ghost {
+  report = troupe.twirlers[place].report()
   fallen = (report.best?.width else 0.0) - report.width
   Ghost {
-    outline: troupe.twirlers[lane].outline(),
-    dye: troupe.skirts[lane].coloring.dye,
+    outline: troupe.twirlers[place].outline(),
+    dye: troupe.skirts[place].coloring.dye,
     strength: if report.manner == :hanging { 1.0 } else { (4.0 * fallen).clamp(0.15, 1.0) },
   }
 }

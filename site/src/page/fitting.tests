@@ -13,9 +13,9 @@ fn size_on(tab: BrowserTab) -> Text {
 }
 
 // A form's width in pixels where it's narrowest, in the part of the stage where its waist is.
-fn waist_in(tab: BrowserTab, lane: F64) -> F64 {
+fn waist_in(tab: BrowserTab, place: F64) -> F64 {
   stage = tab.bounding_box(css("canvas"))
-  middle = (0.25 + 0.5 * lane) * stage.width
+  middle = (0.25 + 0.5 * place) * stage.width
   var half = 15.0
   while [0.28, 0.3, 0.32, 0.34, 0.36].all(share => {
     tab.color_at(css("canvas"), middle + half, share * stage.height).a == 255
@@ -30,7 +30,7 @@ test "new measurements sew both skirts again, clear the outlines, and go in the 
   set_time_limit(240s)
   tab = open_still()
   expect size_on(tab) == "67.96.108"
-  waists = [0.0, 1.0].map(lane => waist_in(tab, lane))
+  waists = [0.0, 1.0].map(place => waist_in(tab, place))
   tab.click("Flick")
   wait(1s)
   tab.click("Stop dead")
@@ -43,7 +43,7 @@ test "new measurements sew both skirts again, clear the outlines, and go in the 
 
   wait(1s)
   expect text_of(tab, ".widest") == "– | –" and tab.count(css(".legend")) == 0
-  for lane, waist in waists { expect waist_in(tab, F64(lane)) > 1.15 * waist }
+  for place, waist in waists { expect waist_in(tab, F64(place)) > 1.15 * waist }
   address = copied_link(tab)
   expect address.ends_with("&size=85.110.100")
   for window in [tab, open_still(address)] {
@@ -170,7 +170,7 @@ test "adding or removing a tier, or changing its length, makes the sewn lengths 
   expect lengths_on(tab) == lengths
 }
 
-// Whether the form or its cloth is on any edge of the stage, or where the two lanes meet.
+// Whether the form or its cloth is on any edge of the stage, or where the two places meet.
 fn is_cropped(tab: BrowserTab) -> Bool {
   stage = tab.bounding_box(css("canvas"))
   List.filled_by(20, step => F64(step) / 20.0).any(share => {

@@ -86,7 +86,7 @@ fn framing_for(canvas: HTMLCanvasElement) -> Framing {
   Framing {
     width: F64(canvas.client_width),
     height: F64(canvas.client_height),
-    lanes: wardrobe.shown.size,
+    places: wardrobe.shown.size,
     reach: @reach,
     tilt: @seat.tilt,
     size: wardrobe.size,

@@ -67,9 +67,9 @@ test "pressing on the stage and holding still winds a skirt about as far as Stop
     wait(400ms)
   })
 
-  for lane in 0..2 {
-    expect (by_button[lane] - expected[lane]).abs() <= 2
-    expect (by_hand[lane] - by_button[lane]).abs() <= 10
+  for place in 0..2 {
+    expect (by_button[place] - expected[place]).abs() <= 2
+    expect (by_hand[place] - by_button[place]).abs() <= 10
   }
 }
 

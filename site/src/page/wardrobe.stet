@@ -13,6 +13,7 @@ import ../rules/outfit { Dye, Outfit, Print, Skirt }
 import ../rules/presets { Preset, preset_with }
 import ../rules/tiers { Depth, Fullness, Shape }
 
+// The left form or the right, whether or not it's shown.
 pub table Lane | label: Str | usual: Preset | name_key: Str {
   left         | "Left"     | :swing        | "left_name"
   right        | "Right"    | :ballroom     | "right_name"
@@ -31,6 +32,7 @@ pub live outfits: List<Outfit> = Lane.all.map(lane => {
 // The outfits are as the dancer chose them, and these are as they're sewn.
 pub live skirts: List<Skirt> = @outfits.map(outfit => outfit.sewn_for(@size))
 
+// Those that are on the stage. A position in either of these two lists is called a place.
 pub live lanes: List<Lane> = Lane.all.filter(lane => @is_comparing or lane == @selected)
 pub live shown: List<Skirt> = @lanes.map(lane => @skirts[Int(lane)])
 pub live outfit = @outfits[Int(@selected)]

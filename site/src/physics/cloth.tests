@@ -4,14 +4,14 @@ import ../rules/measurements { Measurements, standard_size }
 import ../rules/pattern { draft }
 import ../rules/presets { Preset }
 import ../rules/reach { widest_mm }
-import ../rules/samples { costume, cut_of, extreme_sizes, random_cut, size_of, tier }
+import ../rules/samples { costume, extreme_sizes, fitted_of, random_fitted, size_of, tier }
 import ../rules/seams { seams_of }
 import ./rig { Rig, rig_for, spinning, steady_hand }
 import ./turntable { Drive, Turntable }
 import ./weave { Thread }
 
 test "on a still stand, a skirt hangs straight and comes to rest" {
-  var rig = rig_for(cut_of([tier(:circle, 60)]))
+  var rig = rig_for(fitted_of([tier(:circle, 60)]))
   rig.run(:brake, 5.0)
   reading = rig.reading()
   expect reading.width < 0.5 and reading.lift.abs() < 0.05
@@ -21,18 +21,18 @@ test "on a still stand, a skirt hangs straight and comes to rest" {
 test "with cloth to spare, heavy fabric flies out about as a swung chain would" {
   // A pendulum of the same weight, 0.4 m long, on a 0.106 m arm at 8 radians a second, rises by
   // 70%.
-  lift = spinning(cut_of([tier(:circle, 55)], fabric: :denim)).reading().lift
+  lift = spinning(fitted_of([tier(:circle, 55)], fabric: :denim)).reading().lift
   expect 0.6 < lift < 0.85
 }
 
 test "a narrow cut opens to its pattern's limit" {
-  width = spinning(cut_of([tier(:half_circle, 60)])).reading().width
+  width = spinning(fitted_of([tier(:half_circle, 60)])).reading().width
   expect 0.78 < width <= 0.814
 }
 
 // A skirt swings to and fro for a while after it's spun up, so this is a mean over three seconds.
 fn mean_twist(fabric: Fabric, speed: F64) -> F64 {
-  var rig = spinning(cut_of([tier(:circle, 60)], fabric: fabric), speed), total = 0.0
+  var rig = spinning(fitted_of([tier(:circle, 60)], fabric: fabric), speed), total = 0.0
   for _ in 0..20 {
     rig.run(:motor(speed), 0.15)
     total += rig.reading().twist
@@ -47,13 +47,13 @@ test "light fabric trails further behind than heavy fabric, whichever way it spi
 }
 
 test "coins throw a light hem wider" {
-  plain = spinning(cut_of([tier(:circle, 60)], fabric: :chiffon)).reading()
-  weighted = spinning(cut_of([tier(:circle, 60)], fabric: :chiffon, trim: :coins)).reading()
+  plain = spinning(fitted_of([tier(:circle, 60)], fabric: :chiffon)).reading()
+  weighted = spinning(fitted_of([tier(:circle, 60)], fabric: :chiffon, trim: :coins)).reading()
   expect weighted.width > plain.width + 0.02
 }
 
 test "a sudden stop winds the skirt round the form, and then it unwinds" {
-  var rig = spinning(cut_of([tier(:circle, 60)]))
+  var rig = spinning(fitted_of([tier(:circle, 60)]))
   rig.run(:brake, 0.8)
   expect rig.reading().twist > 1.5 and rig.reading().width < 0.7
   rig.run(:brake, 6.0)
@@ -61,10 +61,10 @@ test "a sudden stop winds the skirt round the form, and then it unwinds" {
 }
 
 test "a skirt that's sewn on a spinning stand is already flying" {
-  cut = cut_of([tier(:circle, 60)])
+  fitted = fitted_of([tier(:circle, 60)])
   stand = Turntable { angle: 2.0, speed: 8.0 }
-  var rig = Rig { cloth: Cloth(cut, stand), stand }
-  settled = spinning(cut).reading().width
+  var rig = Rig { cloth: Cloth(fitted, stand), stand }
+  settled = spinning(fitted).reading().width
   for _ in 0..10 {
     expect rig.reading().width.is_near(settled, 0.1) and rig.reading().twist.abs() < 0.5
     rig.run(:motor(8.0), 0.1)
@@ -72,11 +72,11 @@ test "a skirt that's sewn on a spinning stand is already flying" {
 }
 
 // The threads along each seam.
-fn stitches_of(cut: Fitted) -> List<List<Thread>> {
-  weave = sew(cut)
+fn stitches_of(fitted: Fitted) -> List<List<Thread>> {
+  weave = sew(fitted)
   grid = weave.grid
   between = Map.of(weave.threads, thread => ((thread.from, thread.to), thread))
-  seams_of(draft(cut)).map(seam => {
+  seams_of(draft(fitted)).map(seam => {
     edge = seam.second
     gaps = if edge.side == :top { grid.gaps_across() } else { grid.gaps_down(edge.ring) }
     List.filled_by(gaps, gap => {
@@ -97,12 +97,12 @@ fn Cloth.expect_to_hold(self, seam: [Thread]) {
 }
 
 // Spins a skirt flat out, throws it into reverse and stops it dead.
-fn expect_to_survive(cut: Fitted) {
-  var rig = rig_for(cut)
-  threads = sew(cut).threads.filter(thread => thread.grain != :bias)
+fn expect_to_survive(fitted: Fitted) {
+  var rig = rig_for(fitted)
+  threads = sew(fitted).threads.filter(thread => thread.grain != :bias)
   flat_length = math.sum_of(threads, thread => thread.length)
-  limit = F64(widest_mm(draft(cut))) / 1000.0
-  seams = stitches_of(cut)
+  limit = F64(widest_mm(draft(fitted))) / 1000.0
+  seams = stitches_of(fitted)
   for drive in [Drive.motor(100.0), Drive.motor(-100.0), Drive.brake] {
     for _ in 0..6 {
       for _ in 0..10 {
@@ -116,8 +116,8 @@ fn expect_to_survive(cut: Fitted) {
       })
 
       expect stretch / flat_length < 0.05
-      expect 0.2 * F64(cut.size.waist_cm) / 67.0 < rig.reading().width <= limit + 1e-9
-      expect points.all(point => point.y > -F64(cut.size.to_floor_cm) / 100.0)
+      expect 0.2 * F64(fitted.size.waist_cm) / 67.0 < rig.reading().width <= limit + 1e-9
+      expect points.all(point => point.y > -F64(fitted.size.to_floor_cm) / 100.0)
       expect rig.reading().speed < 40.0
     }
   }
@@ -138,13 +138,13 @@ test "the most extreme cuts survive rough handling, from the smallest size to th
   fullest = tier(:double_circle, longest / 4, 250)
   expect_to_survive(
     each(
-      cut_of([tier(:circle, longest)], fabric: :chiffon, trim: :coins, size: size),
-      cut_of([fullest, fullest, fullest, fullest], fabric: :denim, trim: :coins, size: size),
-      cut_of([tier(:rectangle, longest, 40)], panels: 16, fabric: :chiffon, size: size),
-      cut_of([tier(:trumpet, 8)], panels: 4, trim: :horsehair, size: size),
-      cut_of([tier(:trumpet, longest)], panels: 4, fabric: :velvet, size: size),
-      cut_of([tier(:trumpet, longest)], panels: 4, fabric: :denim, trim: :coins, size: size),
-      cut_of(
+      fitted_of([tier(:circle, longest)], fabric: :chiffon, trim: :coins, size: size),
+      fitted_of([fullest, fullest, fullest, fullest], fabric: :denim, trim: :coins, size: size),
+      fitted_of([tier(:rectangle, longest, 40)], panels: 16, fabric: :chiffon, size: size),
+      fitted_of([tier(:trumpet, 8)], panels: 4, trim: :horsehair, size: size),
+      fitted_of([tier(:trumpet, longest)], panels: 4, fabric: :velvet, size: size),
+      fitted_of([tier(:trumpet, longest)], panels: 4, fabric: :denim, trim: :coins, size: size),
+      fitted_of(
         [tier(:double_circle, longest - 8), tier(:rectangle, 8, 40)],
         trim: :horsehair,
         size: size,
@@ -162,11 +162,11 @@ test "every costume survives rough handling, from the smallest size to the large
 fn hardest_on_seams() -> List<Fitted> {
   fullest = tier(:double_circle, 23, 250)
   [
-    cut_of([tier(:rectangle, 20, 40), tier(:double_circle, 75, 250)], 16, :chiffon, :coins),
-    cut_of([tier(:rectangle, 50, 40), tier(:double_circle, 45, 250)], 16, :denim),
-    cut_of([tier(:rectangle, 26, 40), fullest, fullest, fullest], 16, :chiffon, :coins),
-    cut_of([tier(:trumpet, 50, 40), tier(:circle, 8, 250)], 4, :satin, :coins),
-    cut_of(
+    fitted_of([tier(:rectangle, 20, 40), tier(:double_circle, 75, 250)], 16, :chiffon, :coins),
+    fitted_of([tier(:rectangle, 50, 40), tier(:double_circle, 45, 250)], 16, :denim),
+    fitted_of([tier(:rectangle, 26, 40), fullest, fullest, fullest], 16, :chiffon, :coins),
+    fitted_of([tier(:trumpet, 50, 40), tier(:circle, 8, 250)], 4, :satin, :coins),
+    fitted_of(
       [
         tier(:double_circle, 8, 92), tier(:rectangle, 8, 192), tier(:double_circle, 69, 250),
         tier(:double_circle, 9, 250),
@@ -184,9 +184,9 @@ test "the cuts that strain a seam hardest survive rough handling" {
 }
 
 // A hand reverses the stand much harder than the motor does. This looks at every tick.
-fn expect_to_survive_wrenching(cut: Fitted, ticks_each_way: Size) {
-  var rig = rig_for(cut)
-  seams = stitches_of(cut)
+fn expect_to_survive_wrenching(fitted: Fitted, ticks_each_way: Size) {
+  var rig = rig_for(fitted)
+  seams = stitches_of(fitted)
   for way in [1.0, -1.0, 1.0, -1.0, 1.0, -1.0] {
     for _ in 0..ticks_each_way {
       rig.run(steady_hand(rig.stand.angle + 9.0 * way), tick)
@@ -197,10 +197,10 @@ fn expect_to_survive_wrenching(cut: Fitted, ticks_each_way: Size) {
 
 test "a seam holds when a hand wrenches a hem of coins to and fro" {
   set_time_limit(120s)
-  (cut, ticks) = each(
-    (cut_of([tier(:trumpet, 60, 40), tier(:double_circle, 8, 250)], 4, :chiffon, :coins), 420),
+  (fitted, ticks) = each(
+    (fitted_of([tier(:trumpet, 60, 40), tier(:double_circle, 8, 250)], 4, :chiffon, :coins), 420),
     (
-      cut_of(
+      fitted_of(
         [
           tier(:double_circle, 28, 149), tier(:trumpet, 21, 227), tier(:rectangle, 28, 247),
           tier(:trumpet, 18, 197),
@@ -212,16 +212,16 @@ test "a seam holds when a hand wrenches a hem of coins to and fro" {
       900,
     ),
   )
-  expect_to_survive_wrenching(cut, ticks)
+  expect_to_survive_wrenching(fitted, ticks)
 }
 
 test "every seam holds when a hand wrenches the hardest cuts and random ones, each at its own rhythm" {
   set_time_limit(120s)
-  var cuts = hardest_on_seams() + List.filled_by(5, seed => random_cut(seed))
-  for edit chosen in cuts[5..] { chosen.cut.trim = :coins }
-  index = each(0..cuts.size)
+  var skirts = hardest_on_seams() + List.filled_by(5, seed => random_fitted(seed))
+  for edit chosen in skirts[5..] { chosen.cut.trim = :coins }
+  index = each(0..skirts.size)
   expect_to_survive_wrenching(
-    cuts[index].cut.fitted_to(three_sizes()[each(0..3)]),
+    skirts[index].cut.fitted_to(three_sizes()[each(0..3)]),
     780 - 60 * index,
   )
 }
@@ -230,7 +230,7 @@ test "a gathered seam that's spun open is as long as its shorter edge, in even s
   set_time_limit(120s)
 
   // The upper tier is 1344 mm round, which is 14 mm to a stitch.
-  cloth = spinning(cut_of([tier(:rectangle, 30, 200), tier(:rectangle, 40, 250)]), 12.0).cloth
+  cloth = spinning(fitted_of([tier(:rectangle, 30, 200), tier(:rectangle, 40, 250)]), 12.0).cloth
   row = cloth.grid.seam_rows[2]
   for column in 0..columns {
     expect (cloth.pose.at(row, column + 1) - cloth.pose.at(row, column)).length()
@@ -240,19 +240,19 @@ test "a gathered seam that's spun open is as long as its shorter edge, in even s
 
 test "random cuts survive rough handling at the standard size" {
   set_time_limit(120s)
-  expect_to_survive(random_cut(each(0..24)))
+  expect_to_survive(random_fitted(each(0..24)))
 }
 
 test "random cuts survive rough handling at every extreme of size" {
   set_time_limit(120s)
   index = each(0..10)
-  expect_to_survive(random_cut(100 + index, size: extreme_sizes()[index]))
+  expect_to_survive(random_fitted(100 + index, size: extreme_sizes()[index]))
 }
 
 // The air holds back plain chiffon more than anything else.
 test "at top speed, even the lightest skirt opens most of the way that its pattern allows" {
   set_time_limit(120s)
-  var light = random_cut(each(0..12), least_fullness: 100)
+  var light = random_fitted(each(0..12), least_fullness: 100)
   (light.cut.fabric, light.cut.trim) = (:chiffon, :plain)
   expect spinning(light, 12.0).reading().width > 0.6 * F64(widest_mm(draft(light))) / 1000.0
 }
@@ -270,12 +270,12 @@ fn Rig.wave_step(edit self, speed: F64) -> Int {
 test "the waves in a full skirt travel backward along its cloth" {
   way = each(1, -1)
   var rig =
-    spinning(cut_of([tier(each(:circle, :double_circle), 70)], fabric: :satin), 8.0 * F64(way))
+    spinning(fitted_of([tier(each(:circle, :double_circle), 70)], fabric: :satin), 8.0 * F64(way))
   for _ in 0..10 { expect rig.wave_step(8.0 * F64(way)) * way < 0 }
 }
 
 fn crests_with(trim: Trim) -> Int {
-  pose = spinning(cut_of([tier(:double_circle, 60)], trim: trim)).cloth.pose
+  pose = spinning(fitted_of([tier(:double_circle, 60)], trim: trim)).cloth.pose
   heights = List.filled_by(columns + 2, column => pose.at(pose.hem_row(), column).y)
   List
     .filled_by(columns, at => heights[at] < heights[at + 1] and heights[at + 2] < heights[at + 1])
@@ -288,7 +288,7 @@ test "horsehair holds the hem in fewer waves" {
 
 test "two circles of chiffon flare into traveling waves, and don't stay wound on the form" {
   set_time_limit(120s)
-  var rig = spinning(cut_of([tier(:double_circle, 70)], fabric: :chiffon))
+  var rig = spinning(fitted_of([tier(:double_circle, 70)], fabric: :chiffon))
 
   // The pattern allows 161 cm.
   expect rig.reading().width > 1.1

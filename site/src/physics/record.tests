@@ -1,5 +1,5 @@
 import ../rules/presets { Preset }
-import ../rules/samples { costume, cut_of, random_cut, size_of, tier }
+import ../rules/samples { costume, fitted_of, random_fitted, size_of, tier }
 import ../rules/tiers { Shape }
 import ./rig { Rig, rig_for, steady_hand }
 import ./turntable { Drive }
@@ -56,7 +56,7 @@ test "a skirt winds on as far as its hem gets past its waist, the way that it wa
   set_time_limit(120s)
   seed = each(0..12)
   way = if seed % 2 == 0 { 1.0 } else { -1.0 }
-  var rig = rig_for(random_cut(seed)), record = Record(), furthest = 0.0
+  var rig = rig_for(random_fitted(seed)), record = Record(), furthest = 0.0
   record.watch(edit rig, :flick(10.0 * way), 2 + 2 * seed)
   for _ in 0..120 {
     rig.run(:brake, 1.0 / 60.0)
@@ -103,8 +103,8 @@ test "however it's stopped, a skirt winds as far as its hem gets ahead, and a pr
   seed = each(0..12)
 
   // The shorter a skirt is, the sooner its hem turns back.
-  short = cut_of([tier(Shape.all[seed % 6], 8 + 3 * seed)])
-  var rig = rig_for(each(short, random_cut(seed)))
+  short = fitted_of([tier(Shape.all[seed % 6], 8 + 3 * seed)])
+  var rig = rig_for(each(short, random_fitted(seed)))
   rig.run(:motor((if seed % 2 == 0 { 1.0 } else { -1.0 }) * (2.0 + 0.9 * F64(seed))), 2.0)
   winds = Stop.all.map(stop => {
     (wind, furthest) = wind_after(stop, rig)
@@ -147,7 +147,7 @@ test "however the stand is driven, winding is reported just when a measured spin
   steps: Steps,
 ) {
   set_time_limit(120s)
-  cloth = Cloth(cut_of([tier(:circle, 8)]))
+  cloth = Cloth(fitted_of([tier(:circle, 8)]))
   var stand = Turntable {}, record = Record(), has_spun = false, has_stopped = false
   var held_ticks: Int? = none  // How long a hand has been on the stand without moving.
   for (step, ticks) in steps {
@@ -212,7 +212,7 @@ test "turning the stand back neither gives a figure for winding nor changes the 
 
 test "any hem's best height is the highest that its knots have been, on average" {
   set_time_limit(120s)
-  var rig = rig_for(random_cut(each(0..6))), record = Record(), highest = 0.0
+  var rig = rig_for(random_fitted(each(0..6))), record = Record(), highest = 0.0
   for step in 0..20 {
     record.watch(edit rig, if step < 12 { :motor(9.0) } else { :brake }, 1)
     points = rig.cloth.pose.points

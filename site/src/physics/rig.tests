@@ -23,7 +23,7 @@ pub fn steady_hand(aim: F64?) -> Drive {
 
 pub data Rig { cloth: Cloth, stand: Turntable = Turntable {} }
 
-pub fn rig_for(cut: Fitted) -> Rig { Rig { cloth: Cloth(cut) } }
+pub fn rig_for(fitted: Fitted) -> Rig { Rig { cloth: Cloth(fitted) } }
 
 pub fn Rig.run(edit self, drive: Drive, seconds: F64) {
   for stand in drive_for(edit @stand, drive, ticks_in(seconds)) { @cloth.advance(stand) }
@@ -31,8 +31,8 @@ pub fn Rig.run(edit self, drive: Drive, seconds: F64) {
 
 pub fn Rig.reading(self) -> Reading { measure.read(@cloth) }
 
-pub fn spinning(cut: Fitted, speed: F64 = 8.0) -> Rig {
-  var rig = rig_for(cut)
+pub fn spinning(fitted: Fitted, speed: F64 = 8.0) -> Rig {
+  var rig = rig_for(fitted)
   rig.run(:motor(speed), 5.0)
   rig
 }

@@ -18,13 +18,13 @@ const upright_strain = 1.12
 const max_passes = 40
 const max_retries = 6
 
-// Each ring is the stitches that join one tier to the next, all the way round.
-pub type Stitching { rings: List<List<Link>>, uprights: List<Thread> }
+// Each level seam is the stitches that join one tier to the next, all the way round.
+pub type Stitching { level_seams: List<List<Link>>, uprights: List<Thread> }
 
 pub fn Stitching.new(weave: Weave) -> Stitching {
   seam_rows = weave.grid.seam_rows
   Stitching {
-    rings: seam_rows[2..seam_rows.size - 1].map(row => ring_at(weave, row)),
+    level_seams: seam_rows[2..seam_rows.size - 1].map(row => stitches_along(weave, row)),
     uprights: weave.threads.filter(thread => {
       is_in_seam = thread.to % weave.grid.gaps_across() == 0
       thread.grain == :warp and thread.to >= first_hanging and is_in_seam
@@ -32,7 +32,7 @@ pub fn Stitching.new(weave: Weave) -> Stitching {
   }
 }
 
-fn ring_at(weave: Weave, row: Int) -> List<Link> {
+fn stitches_along(weave: Weave, row: Int) -> List<Link> {
   var stitches =
     weave.threads.filter(thread => thread.grain == :weft and thread.to / columns == row)
 
@@ -44,30 +44,30 @@ fn ring_at(weave: Weave, row: Int) -> List<Link> {
 // Solves the warp again if an upright seam needs it, since shortening just that seam would pucker
 // it.
 pub fn Stitching.draw_tight(self, edit points: [Point], edit warp: Warp) {
-  @draw_rings_tight(edit points)
+  @draw_level_seams_tight(edit points)
   for _ in 0..max_retries {
     if @uprights.all(it => spans(points[it.from], points[it.to], upright_give * it.length)) {
       return
     }
 
     warp.enforce(edit points)
-    @draw_rings_tight(edit points)
+    @draw_level_seams_tight(edit points)
   }
 }
 
-fn Stitching.draw_rings_tight(self, edit points: [Point]) {
-  for ring in @rings {
+fn Stitching.draw_level_seams_tight(self, edit points: [Point]) {
+  for seam in @level_seams {
     for _ in 0..max_passes {
-      if ring.all(it => spans(points[it.from], points[it.to], level_give * it.longest)) { break }
-      for stitch in ring { stitch.enforce(edit points) }
+      if seam.all(it => spans(points[it.from], points[it.to], level_give * it.longest)) { break }
+      for stitch in seam { stitch.enforce(edit points) }
     }
   }
 }
 
 pub fn Stitching.is_strained(self, points: [Point]) -> Bool {
   @uprights.any(it => not spans(points[it.from], points[it.to], upright_strain * it.length))
-    or @rings.any(ring => {
-      ring.any(it => not spans(points[it.from], points[it.to], level_strain * it.longest))
+    or @level_seams.any(seam => {
+      seam.any(it => not spans(points[it.from], points[it.to], level_strain * it.longest))
     })
 }
 

@@ -1,7 +1,7 @@
 import ../rules/cut { PanelCount }
 import ../rules/grid { knot_at }
 import ../rules/pattern { Panel }
-import ../rules/samples { AnyCut, cut_of, tier }
+import ../rules/samples { AnyCut, fitted_of, tier }
 
 fn Weave.weft_of(self, row: Int) -> List<Thread> {
   @threads.filter(thread => thread.grain == :weft and thread.from / columns == row)
@@ -22,7 +22,7 @@ fn Weave.expect_one_thread_to_each_neighbor(self) {
 }
 
 test "each knot has just one thread to each of its neighbors, across the seams too" {
-  weave = sew(cut_of([tier(:trumpet, 20), tier(:circle, 8, 60)], panels: each(4, 6, 8, 12, 16)))
+  weave = sew(fitted_of([tier(:trumpet, 20), tier(:circle, 8, 60)], panels: each(4, 6, 8, 12, 16)))
   weave.expect_one_thread_to_each_neighbor()
 }
 
@@ -75,7 +75,7 @@ test "in any cut, the cloth on both sides of a seam is shared evenly among its s
 }
 
 test "a gathered seam is as long as its shorter edge, in even stitches" {
-  weave = sew(cut_of([tier(:rectangle, 20, 250), tier(:rectangle, 10, 75)]))
+  weave = sew(fitted_of([tier(:rectangle, 20, 250), tier(:rectangle, 10, 75)]))
   expect weave.weft_of(1).all(thread => thread.length.is_near(0.672 / 96.0, 1e-9))
   expect weave.weft_of(2).all(thread => thread.length.is_near(1.680 / 96.0, 1e-9))
 
@@ -84,7 +84,7 @@ test "a gathered seam is as long as its shorter edge, in even stitches" {
 }
 
 test "the knots weigh what the cloth and its trim do" {
-  weave = sew(cut_of([tier(:circle, 60)], fabric: :velvet, trim: :coins))
+  weave = sew(fitted_of([tier(:circle, 60)], fabric: :velvet, trim: :coins))
   kilograms = weave.rows.sum(row => row.mass) * 96.0
   expect kilograms.is_near(1.535 * 0.3 + 4.448 * 0.09, 0.002)
 }

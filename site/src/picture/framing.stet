@@ -1,12 +1,13 @@
-// Fits the stands on the stage. Each has a lane of equal width, and all are at the same scale.
+// Fits the stands on the stage. Each has a place of equal width, and all are at the same scale.
+// Places count the skirts that are shown, from the left, so a skirt that's alone is in place 0.
 import ../physics/form { floor_height, height_for }
 import ../physics/turntable { turntable_radius }
 import ../rules/measurements { Measurements }
 import ./camera { Camera }
 
 // Lengths are in CSS pixels, but `reach`, which is the widest skirt's in meters.
-pub data Framing { width: F64, height: F64, lanes: Int, reach: F64, tilt: F64, size: Measurements }
-  where lanes > 0
+pub data Framing { width: F64, height: F64, places: Int, reach: F64, tilt: F64, size: Measurements }
+  where places > 0
 
 // A narrow skirt still needs room for the turntable, which is wider than any form.
 fn Framing.radius(self) -> F64 { max(@reach, turntable_radius) }
@@ -22,14 +23,14 @@ fn Framing.extent(self) -> (F64, F64) {
 
 pub fn Framing.camera(self) -> Camera {
   (above, below) = @extent()
-  lane_meters = 2.0 * @radius() + 0.1
-  Camera(@tilt, min(@width / F64(@lanes) / lane_meters, @height / (above + below)))
+  place_meters = 2.0 * @radius() + 0.1
+  Camera(@tilt, min(@width / F64(@places) / place_meters, @height / (above + below)))
 }
 
-// Where a lane's waist is drawn.
-pub fn Framing.origin(self, lane: Int) -> (F64, F64) {
+// Where the waist of the form in a place is drawn.
+pub fn Framing.origin(self, place: Int) -> (F64, F64) {
   (above, below) = @extent()
-  x = @width * (F64(lane) + 0.5) / F64(@lanes)
+  x = @width * (F64(place) + 0.5) / F64(@places)
   (x, (@height + (above - below) * @camera().scale) / 2.0)
 }
 

@@ -2,13 +2,13 @@ import vectors { vec3 }
 import ../rules/measurements { standard_size }
 import ../rules/samples { extreme_sizes }
 
-test "the form and the widest skirt fit their lane, on any screen and from any seat" {
+test "the form and the widest skirt fit their place, on any screen and from any seat" {
   (width, height) = each((1000.0, 500.0), (360.0, 300.0), (600.0, 900.0))
   reach = each(0.3, 1.06)
   framing = Framing {
     width,
     height,
-    lanes: 2,
+    places: 2,
     reach,
     tilt: each(0.0, 0.3, 0.7, 1.5),
     size: standard_size,
@@ -23,13 +23,13 @@ test "the form and the widest skirt fit their lane, on any screen and from any s
   }
 }
 
-test "every size of form fits its lane, with its shortest skirt and its longest, at any flare" {
+test "every size of form fits its place, with its shortest skirt and its longest, at any flare" {
   (width, height) = each((1000.0, 500.0), (360.0, 245.0), (600.0, 900.0))
   tilt = each(0.26, 0.7, 1.0, 1.5)
   for size in extreme_sizes() {
     (waist, floor) = (F64(size.waist_cm) / 628.0, -F64(size.to_floor_cm) / 100.0)
     for length in [0.08, -floor - 0.13] {
-      framing = Framing { width, height, lanes: 2, reach: waist + length, tilt, size }
+      framing = Framing { width, height, places: 2, reach: waist + length, tilt, size }
       (x, y) = framing.origin(1)
 
       // These are circles round the axis, as (radius, height).

@@ -1,4 +1,4 @@
-import ../rules/samples { cut_of, tier }
+import ../rules/samples { fitted_of, tier }
 import ./texture { fixed, hole, lines_per_meter }
 
 const scarlet: u32 = 0xe8323f
@@ -6,7 +6,7 @@ const cream: u32 = 0xfff1dc
 
 // The texel of a four-panel skirt whose two tiers are 40 and 20 cm deep.
 fn texel(trim: Trim, print: Print, around: F64, drop: F64) -> u32 {
-  cloth = Cloth(cut_of([tier(:circle, 40), tier(:rectangle, 20)], panels: 4))
+  cloth = Cloth(fitted_of([tier(:circle, 40), tier(:rectangle, 20)], panels: 4))
   texture = texture_of(cloth, trim, Coloring { dye: :scarlet, print })
   texture.texel_at(fixed(around), fixed(drop * lines_per_meter))
 }

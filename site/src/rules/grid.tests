@@ -1,8 +1,8 @@
 import ./pattern { draft }
-import ./samples { AnyCut, cut_of, tier }
+import ./samples { AnyCut, fitted_of, tier }
 
 test "even a shallow tier has three rows to fold with" {
-  grid = Grid.of(draft(cut_of([tier(:gore, 46), tier(:circle, 8)])))
+  grid = Grid.of(draft(fitted_of([tier(:gore, 46), tier(:circle, 8)])))
   expect grid.seam_rows == [0, 1, 12, 15]
 }
 

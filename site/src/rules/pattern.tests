@@ -1,8 +1,8 @@
-import ./samples { AnyCut, cut_of, size_of, tier }
+import ./samples { AnyCut, fitted_of, size_of, tier }
 
 test "a circle skirt has the hem and the area of a ring" {
   // The waist's radius is 107 mm, so the hem's is 707 mm.
-  pattern = draft(cut_of([tier(:circle, 60)]))
+  pattern = draft(fitted_of([tier(:circle, 60)]))
   expect pattern.rings.map(panel => panel.top) == [84, 84]
   expect pattern.hem_mm() == 8 * 556  // That is 4442 mm, rounded up in each panel.
   expect pattern.square_meters().is_near(3.1416 * (0.707 * 0.707 - 0.107 * 0.107), 0.005)
@@ -21,25 +21,26 @@ test "each shape widens as its name says" {
     (Shape.double_circle, 5114, 8884),
   )
   count: PanelCount = each(4, 6, 8, 12, 16)
-  panel = draft(cut_of([tier(shape, 60, 200)], panels: count)).rings[1]
+  panel = draft(fitted_of([tier(shape, 60, 200)], panels: count)).rings[1]
   expect panel.width_at(count, 0) * count == 1344
   expect panel.width_at(count, 300) == halfway.ceil_div(count)
   expect panel.bottom(count) == hem.ceil_div(count)
 }
 
 test "each gathered tier multiplies the one above" {
-  cut = cut_of([tier(:rectangle, 30, 200), tier(:rectangle, 20, 150)], panels: 4, trim: :coins)
-  expect draft(cut).rings.map(panel => panel.top) == [168, 336, 504]
-  expect grams(cut).is_near((1.344 * 0.3 + 2.016 * 0.2) * 140.0 + 2.016 * 90.0, 0.001)
+  fitted =
+    fitted_of([tier(:rectangle, 30, 200), tier(:rectangle, 20, 150)], panels: 4, trim: :coins)
+  expect draft(fitted).rings.map(panel => panel.top) == [168, 336, 504]
+  expect grams(fitted).is_near((1.344 * 0.3 + 2.016 * 0.2) * 140.0 + 2.016 * 90.0, 0.001)
 }
 
 test "a tier that's too tight for the form is cut just wide enough" {
-  expect draft(cut_of([tier(:rectangle, 60)])).hem_mm() == 1008
-  expect draft(cut_of([tier(:rectangle, 10, 40)])).hem_mm() == 872
+  expect draft(fitted_of([tier(:rectangle, 60)])).hem_mm() == 1008
+  expect draft(fitted_of([tier(:rectangle, 10, 40)])).hem_mm() == 872
 }
 
 test "a band can be shorter than the edge that it's sewn to" {
-  pattern = draft(cut_of([tier(:circle, 60), tier(:rectangle, 10, 40)]))
+  pattern = draft(fitted_of([tier(:circle, 60), tier(:rectangle, 10, 40)]))
   expect pattern.hem_mm() == 1776
 }
 
@@ -63,6 +64,6 @@ test "the least girth grows evenly from the waistband to the hips plus 5%, and s
 test "a tight tier is cut for her own hips" {
   (hips_cm, strip, gore) = each((110, 289, 152), (120, 315, 169))
   size = size_of(85, hips_cm, 100)
-  expect draft(cut_of([tier(:rectangle, 60)], panels: 4, size: size)).rings[1].top == strip
-  expect draft(cut_of([tier(:gore, 70)], panels: 6, size: size)).rings[1].top == gore
+  expect draft(fitted_of([tier(:rectangle, 60)], panels: 4, size: size)).rings[1].top == strip
+  expect draft(fitted_of([tier(:gore, 70)], panels: 6, size: size)).rings[1].top == gore
 }

@@ -20,7 +20,7 @@ pub fn tier(shape: Shape, depth_cm: Depth, fullness: Fullness = 100) -> Tier {
   Tier { shape, depth_cm, fullness }
 }
 
-pub fn cut_of(
+pub fn fitted_of(
   take list: List<Tier>,
   panels: PanelCount = 8,
   fabric: Fabric = :cotton,
@@ -61,7 +61,7 @@ pub fn costume(preset: Preset, size: Measurements = standard_size) -> Fitted {
 }
 
 // With a `least_fullness` of 100, no tier is a band that holds in the one above.
-pub fn random_cut(
+pub fn random_fitted(
   seed: Int,
   least_fullness: Int = 40,
   size: Measurements = standard_size,

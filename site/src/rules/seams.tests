@@ -1,8 +1,8 @@
 import ./pattern { draft }
-import ./samples { cut_of, tier }
+import ./samples { fitted_of, tier }
 
 test "two tiers of four panels take twelve upright seams and eight level ones" {
-  seams = seams_of(draft(cut_of([tier(:gore, 40), tier(:circle, 20)], panels: 4)))
+  seams = seams_of(draft(fitted_of([tier(:gore, 40), tier(:circle, 20)], panels: 4)))
   expect seams.count(seam => seam.first.side == :right) == 12
   expect seams.count(seam => seam.first.side == :bottom) == 8
   expect seams.has(Seam {
