@@ -4,6 +4,7 @@ import ../physics/turntable { tick }
 import ../picture/framing { Framing }
 import ../rules/pattern { draft }
 import ../rules/reach { widest_mm }
+import ./choices { Choices }
 import ./easel { Easel }
 import ./pace { Pace }
 import ./results
@@ -45,11 +46,16 @@ pub view Stage() {
 }
 
 pub view SeatPicker() {
-  <div class="segmented" role="group" aria-label="Watch from">
-    for choice in Seat.all {
-      <button aria-pressed={choice == @seat} on.click={@seat = choice}>{choice.label}</button>
-    }
-  </div>
+  <Choices
+    class="segmented"
+    role="group"
+    aria-label="Watch from"
+    items={Seat.all}
+    chosen={@seat}
+    on.choose={@seat = value}
+  >
+    view face(choice) { {choice.label} }
+  </Choices>
 }
 
 fn perform(canvas: HTMLCanvasElement) {

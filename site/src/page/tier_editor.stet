@@ -2,6 +2,7 @@
 import icons { Icon }
 import ../rules/pattern { Panel }
 import ../rules/tiers { Shape, Tier, max_tiers, min_depth_cm }
+import ./choices { Choices }
 import ./piece { Piece }
 import ./wardrobe { Lane }
 import ./wording
@@ -47,18 +48,18 @@ view TierCard(index: Size, tier: Tier) {
         </button>
       </header>
     }
-    <div class="choices shapes">
-      for shape in Shape.all {
-        <button
-          aria-label="{shape.label} for tier {@number}"
-          aria-pressed={shape == tier.shape}
-          on.click={wardrobe.restyle_tier(index, shape, tier.fullness)}
-        >
-          <Piece panel={Panel { shape, top: 170, depth: 400 }} count={6}/>
-          <span>{shape.label}</span>
-        </button>
+    <Choices
+      class="choices shapes"
+      items={Shape.all}
+      chosen={tier.shape}
+      spoken={Shape.all.map(shape => "{shape.label} for tier {@number}")}
+      on.choose={wardrobe.restyle_tier(index, value, tier.fullness)}
+    >
+      view face(shape) {
+        <Piece panel={Panel { shape, top: 170, depth: 400 }} count={6}/>
+        <span>{shape.label}</span>
       }
-    </div>
+    </Choices>
     <label class="slider">
       "Length"
       <input

@@ -3,6 +3,7 @@ import widgets/tabs
 import ../rules/cut { Fabric, Trim, panel_counts }
 import ../rules/outfit { Dye, Print }
 import ../rules/presets { Preset, preset_with }
+import ./choices { Choices }
 import ./fitting { Fitting }
 import ./naming { NameBox }
 import ./tier_editor { TierEditor }
@@ -48,61 +49,63 @@ view Presets() {
 
   <section>
     <h2>"Start from a costume"</h2>
-    <div class="choices five">
-      for preset in Preset.all {
-        <button aria-pressed={@worn == preset} on.click={wardrobe.wear(preset)}>
-          {preset.label}
-        </button>
-      }
-    </div>
+    <Choices
+      class="choices five"
+      items={Preset.all}
+      chosen={@worn}
+      on.choose={wardrobe.wear(value)}
+    >
+      view face(preset) { {preset.label} }
+    </Choices>
     <p class="note">"Your browser’s Back button brings back what a costume replaced."</p>
   </section>
 }
 
 view Fabrics() {
+  live worn = wardrobe.outfit.cut.fabric
+
   <section>
     <h2>"Fabric"</h2>
-    <div class="choices">
-      for fabric in Fabric.all {
-        <button
-          aria-pressed={wardrobe.outfit.cut.fabric == fabric}
-          on.click={wardrobe.set_fabric(fabric)}
-        >
-          "{fabric.label} " <small>"{fabric.grams} g/m²"</small>
-        </button>
-      }
-    </div>
+    <Choices
+      class="choices"
+      items={Fabric.all}
+      chosen={@worn}
+      on.choose={wardrobe.set_fabric(value)}
+    >
+      view face(fabric) { "{fabric.label} " <small>"{fabric.grams} g/m²"</small> }
+    </Choices>
   </section>
 }
 
 view Trims() {
+  live worn = wardrobe.outfit.cut.trim
+
   <section>
     <h2>"Hem trim"</h2>
-    <div class="choices five">
-      for trim in Trim.all {
-        <button aria-pressed={wardrobe.outfit.cut.trim == trim} on.click={wardrobe.set_trim(trim)}>
-          {trim.label}
-        </button>
-      }
-    </div>
-    <p class="note">{wardrobe.outfit.cut.trim.effect}</p>
+    <Choices
+      class="choices five"
+      items={Trim.all}
+      chosen={@worn}
+      on.choose={wardrobe.set_trim(value)}
+    >
+      view face(trim) { {trim.label} }
+    </Choices>
+    <p class="note">{@worn.effect}</p>
   </section>
 }
 
 view PanelCounts() {
   <section>
     <h2>"Panels in each tier"</h2>
-    <div class="choices five">
-      for count in panel_counts {
-        <button
-          aria-label="{count} panels"
-          aria-pressed={wardrobe.outfit.cut.panels == count}
-          on.click={wardrobe.set_panels(count)}
-        >
-          "{count}"
-        </button>
-      }
-    </div>
+    <Choices
+      class="choices five"
+      items={panel_counts}
+      chosen={wardrobe.outfit.cut.panels}
+      spoken={panel_counts.map(count => "{count} panels")}
+      on.choose={wardrobe.set_panels(value)}
+    >
+      view face(count) { "{count}" }
+    </Choices>
   </section>
 }
 
@@ -111,24 +114,22 @@ view Colors() {
 
   <section>
     <h2>"Color"</h2>
-    <div class="choices six">
-      for dye in Dye.all {
-        <button
-          class="dye-{dye.name}"
-          aria-label={dye.label}
-          aria-pressed={@coloring.dye == dye}
-          on.click={wardrobe.set_dye(dye)}
-        >
-          <span class="swatch"></span>
-        </button>
-      }
-    </div>
-    <div class="choices four">
-      for print in Print.all {
-        <button aria-pressed={@coloring.print == print} on.click={wardrobe.set_print(print)}>
-          {print.label}
-        </button>
-      }
-    </div>
+    <Choices
+      class="choices six"
+      items={Dye.all}
+      chosen={@coloring.dye}
+      spoken={Dye.all.map(dye => "{dye.label}")}
+      on.choose={wardrobe.set_dye(value)}
+    >
+      view face(dye) { <span class="swatch dye-{dye.name}"></span> }
+    </Choices>
+    <Choices
+      class="choices four"
+      items={Print.all}
+      chosen={@coloring.print}
+      on.choose={wardrobe.set_print(value)}
+    >
+      view face(print) { {print.label} }
+    </Choices>
   </section>
 }
