@@ -1,9 +1,10 @@
 // The controls for a skirt's tiers, which show the lengths as they're sewn.
 import icons { Icon }
 import ../rules/pattern { Panel }
-import ../rules/tiers { Shape, Tier, max_tiers, min_depth_cm }
+import ../rules/tiers { Shape, Tier, max_fullness, max_tiers, min_depth_cm, min_fullness }
 import ./choices { Choices }
 import ./piece { Piece }
+import ./slider { Slider }
 import ./wardrobe { Lane }
 import ./wording
 
@@ -60,31 +61,27 @@ view TierCard(index: Size, tier: Tier) {
         <span>{shape.label}</span>
       }
     </Choices>
-    <label class="slider">
-      "Length"
-      <input
-        type="range"
-        aria-label="Length of tier {@number}"
-        min={min_depth_cm}
-        max={@cut.tiers.room_for(index, wardrobe.longest_cm)}
-        value={tier.depth_cm}
-        on.input={wardrobe.set_depth(index, value)}
-      />
-      <span>"{tier.depth_cm} cm"</span>
-    </label>
-    <label class="slider">
-      "Gather"
-      <input
-        type="range"
-        aria-label="Gather of tier {@number}"
-        min="40"
-        max="250"
-        step="5"
-        value={tier.fullness}
-        on.input={wardrobe.restyle_tier(index, tier.shape, value)}
-      />
-      <span>"× {(F64(tier.fullness) / 100.0).to_fixed(2)}"</span>
-    </label>
+    <Slider
+      class="slider"
+      caption="Length"
+      spoken="Length of tier {@number}"
+      least={min_depth_cm}
+      most={@cut.tiers.room_for(index, wardrobe.longest_cm)}
+      setting={tier.depth_cm}
+      figure="{tier.depth_cm} cm"
+      on.slide={wardrobe.set_depth(index, value)}
+    />
+    <Slider
+      class="slider"
+      caption="Gather"
+      spoken="Gather of tier {@number}"
+      least={min_fullness}
+      most={max_fullness}
+      step={5}
+      setting={tier.fullness}
+      figure="× {(F64(tier.fullness) / 100.0).to_fixed(2)}"
+      on.slide={wardrobe.restyle_tier(index, tier.shape, value)}
+    />
     <p class="note seam">{wording.seam_above(wardrobe.skirt.fitted, index)}</p>
   </div>
 }

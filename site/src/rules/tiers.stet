@@ -3,6 +3,8 @@ import ./measurements { Longest, max_length_cm }
 
 pub const max_tiers = 4
 pub const min_depth_cm = 8
+pub const min_fullness = 40
+pub const max_fullness = 250
 
 // How a ring of panels widens on the way down. `sweep` is the angle that the ring covers when it's
 // laid flat, in thousandths of a radian. `kick` is extra width that comes only near the bottom, as
@@ -19,7 +21,7 @@ pub table Shape | label: Str    | sweep: u16 | kick: u8 {
 pub type Depth = Int where min_depth_cm <= it <= max_length_cm
 
 // The length of a tier's top edge, as a percentage of the edge that it's sewn to.
-pub type Fullness = Int where 40 <= it <= 250
+pub type Fullness = Int where min_fullness <= it <= max_fullness
 
 pub data Tier { shape: Shape, depth_cm: Depth, fullness: Fullness = 100 }
 
