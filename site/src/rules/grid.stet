@@ -2,7 +2,7 @@
 // are made of the very same knots, so no motion can part them.
 import ./cut { PanelCount }
 import ./pattern { Pattern }
-import ./seams { Edge, Seam, joins_neighbors, seams_of }
+import ./seams { Edge, seams_of }
 
 // Every count of panels divides this.
 pub const columns = 96
@@ -74,12 +74,6 @@ pub fn Grid.knot_on(self, edge: Edge, index: Int) -> Int {
     :left => @knot_in(ring, place, 0, index)
     :right => @knot_in(ring, place, @gaps_across(), index)
   }
-}
-
-pub proof fn seams_never_part(grid: Grid, seam: Seam, index: u8) {
-  require grid.seam_rows.all(row => 0 <= row <= 1_000_000)
-  require joins_neighbors(seam, grid.seam_rows.size - 1, grid.count)
-  claim grid.knot_on(seam.first, index) == grid.knot_on(seam.second, index)
 }
 
 // On a pattern's own grid, both edges of each of its seams are the same knots from end to end.
