@@ -74,6 +74,10 @@ pub fn hinges_of(rows: [Row], cut: Cut) -> List<Hinge> {
   hem = rows.size - 1
   for row in waist_row + 1..=hem {
     body = cut.fabric.body + if row == hem { cut.trim.body } else { 0.0 }
+
+    // The columns go 0, 3, 6 and so on, then 1, 4, 7, and then 2, 5, 8. A hinge moves three knots,
+    // so no two in one of those rounds share any. Taken in plain order, each would pass its nudge
+    // on to the next, and a stiff hem would creep one way round.
     for step in 0..columns {
       column = step * 3 % columns + step * 3 / columns
       hinges.push(hinge_at(row, column, 0, 1, 0.0012 + 0.006 * body))

@@ -18,6 +18,10 @@ pub table finish_of(fabric: Fabric) -> Finish {
 const lace = color_of(0xfff8ea)
 const gold = color_of(0xffd65c)
 
+// The print has this many texels all round, however many panels there are. That's 1536, or a texel
+// to 3 mm on the hem of a circle skirt, and every count of panels divides it.
+const texels_round = 16 * columns
+
 // These are in meters.
 const trim_depth = 0.05
 const dot_spacing = 0.07
@@ -39,9 +43,10 @@ pub fn texture_of(cloth: Cloth, trim: Trim, coloring: Coloring) -> Texture {
   trim_top = if trim == :plain { hem.drop } else { hem.drop - trim_depth }
   motifs = (min(hem.pitch, 0.08) * F64(columns) / trim_depth).to_int_clamped()
 
-  var texture = Texture(cloth.rows[0].drop, 3072 / cloth.grid.count)
+  pairs = cloth.grid.count / 2
+  var texture = Texture(cloth.rows[0].drop, texels_round / pairs)
   texture.extend(0.0, 1, (_, _) => textile.accent)
-  texture.extend(trim_top, cloth.grid.count / 2, (across, drop) => textile.color_at(across, drop))
+  texture.extend(trim_top, pairs, (across, drop) => textile.color_at(across, drop))
   texture.extend(hem.drop, motifs, (across, drop) => {
     textile.trim_at(trim, across - 0.5, (drop - trim_top) / trim_depth)
   })

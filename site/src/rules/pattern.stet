@@ -133,6 +133,10 @@ pub fn draft(fitted: Fitted) -> Pattern {
   var rings: List<Panel> = [above], start = 0
   for index, tier in cut.tiers.list {
     invariant rings.size == index + 1 and above == rings[index]
+
+    // These bounds, one for each ring, only show the prover that no panel outgrows its type. A
+    // waistband's panel is at most 325 mm. A panel spreads by at most 4000 mm, and the next one's
+    // top is at most 2.5 times that bottom, so each bound is 2.5 * (the last + 4000) or more.
     invariant above.top <= [400, 12_000, 40_000, 200_000, 600_000][index]
     invariant start == rings[1..].sum(panel => panel.depth)
     invariant start == cut.tiers.list[..index].sum(done => Int(done.depth_cm)) * 10
