@@ -1,5 +1,5 @@
 import test_tabs { css, open_tab, wait }
-import ./page/visit { open_still, rpm }
+import ./page/visit { degrees_wound, line, open_still, rpm, text_of }
 
 with test_tabs
 
@@ -10,6 +10,22 @@ test "the page opens with a twirl, except for someone who has asked for less mot
   expect rpm(tab) > 80
   tab.close()
   expect rpm(open_still()) == 0
+}
+
+test "the example in README.md gives the figures that it shows" {
+  set_time_limit(120s)
+  left = "4-cotton-plain-jade-solid-circle.60.100"
+  right = "4-cotton-plain-orchid-solid-half_circle.60.100"
+  tab = open_still("/?left={left}&right={right}")
+  tab.click("Keep spinning")
+  wait(5s)
+  expect text_of(tab, ".caption h2") == "Left skirt floats | Right skirt bells out"
+  tab.click("Stop dead")
+  wait(3s)
+  expect text_of(tab, ".widest") == "138 cm | 81 cm" and text_of(tab, ".limit") == "141 cm | 81 cm"
+  expect line(tab, "Weight, with its trim") == ["215 g", "136 g"]
+  wound = degrees_wound(tab)
+  expect (wound[0] - 180).abs() <= 3 and (wound[1] - 130).abs() <= 3
 }
 
 test "from overhead, a circle skirt at its widest is drawn as a disk of its pattern's size" {
